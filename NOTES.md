@@ -1,0 +1,19 @@
+# Notes
+
+## Open questions
+- **Does the fowler walk while the player thinks?** The spec doesn't say. Here he doesn't: time
+  passes only when the mouse runs or gnaws, so "can be cleared in the time given" doesn't depend on
+  how fast anyone types.
+- **What if the mouse is aboard a piece that lifts?** She flies off with it. That wins if it holds
+  the last doves, and loses if any are left behind.
+- **Does a bare scrap lift?** The cords weigh nothing, so a piece with no peg, dove, weight or mouse
+  meets the rule as it's written (0 covers 0). It blows away.
+
+## Rules that must always hold
+1. A piece lifts exactly when it has no peg and its doves' combined strength covers its weight,
+   counting the mouse if she's aboard.
+2. The mouse only ever runs along a whole cord. A cut cord can't be walked, and stays cut.
+3. Every net can be cleared in the time given.
+4. A thicker cord takes longer to gnaw, and a move that's refused costs nothing.
+5. I win exactly when every dove has flown, and a dove that has flown never comes back down.
+6. I'm never told that I've lost while the net could still be cleared.
