@@ -1,0 +1,81 @@
+// Draws the net, and the mouse on it.
+import extra/tui { Frame, Style }
+import ./net { Cord, Knot, Net, Thickness }
+import ./paint
+
+// The distances between knots on the screen.
+const across = 9
+const down = 3
+
+// The row of the screen that the net is centered on.
+const middle_row = 10
+
+data Strand { level: Str, upright: Str, style: Style }
+
+fn strand(thickness: Thickness) -> Strand {
+  match thickness {
+    :thread => Strand { level: "┄", upright: "┆", style: paint.thread }
+    :twine => Strand { level: "━", upright: "┃", style: paint.twine }
+    :rope => Strand { level: "═", upright: "║", style: paint.rope }
+  }
+}
+
+// Where on the screen the net's top left corner is.
+pub data Origin { x: Int, y: Int }
+
+pub fn Origin.centering(net: Net) -> Origin {
+  var last_column = 0, last_row = 0
+  for knot in net.knots {
+    last_column = max(last_column, Int(knot.column))
+    last_row = max(last_row, Int(knot.row))
+  }
+
+  Origin { x: (paint.columns - last_column * across) / 2, y: middle_row - last_row * down / 2 }
+}
+
+pub fn Origin.place(self, knot: Knot) -> (Int, Int) {
+  (@x + Int(knot.column) * across, @y + Int(knot.row) * down)
+}
+
+pub fn draw_net(edit frame: Frame, origin: Origin, net: Net) {
+  for cord in net.cords { draw_cord(edit frame, origin, net, cord) }
+  for knot in net.knots {
+    (x, y) = origin.place(knot)
+    frame.put(x, y, "•", paint.twine)
+    draw_load(edit frame, x - 1, y, knot)
+  }
+}
+
+fn draw_cord(edit frame: Frame, origin: Origin, net: Net, cord: Cord) {
+  (from, to) = (origin.place(net.knots[cord.from]), origin.place(net.knots[cord.to]))
+  (x, y) = min(from, to)
+  look = strand(cord.thickness)
+  if from.1 == to.1 {
+    frame.put(x + 1, y, look.level.repeat(across - 1), look.style)
+  } else {
+    for row in 1..down { frame.put(x, y + row, look.upright, look.style) }
+  }
+}
+
+// Draws a knot's peg, dove and weight side by side, starting at this column.
+fn draw_load(edit frame: Frame, left: Int, y: Int, knot: Knot) {
+  var x = left
+  if knot.is_pegged {
+    frame.put(x, y, "[▼]", paint.peg)
+    x += 3
+  }
+
+  if knot.has_dove() {
+    frame.put(x, y, "\\{knot.strength}/", paint.dove)
+    x += 3
+  }
+
+  if knot.weight > 0 { frame.put(x, y, "({knot.weight})", paint.weight) }
+}
+
+// The mouse covers her knot, so whatever is on it is drawn again just below her.
+pub fn draw_mouse(edit frame: Frame, origin: Origin, knot: Knot, faces_left: Bool) {
+  (x, y) = origin.place(knot)
+  frame.put(x - 2, y, if faces_left { "<:3)~" } else { "~(E:>" }, paint.mouse)
+  draw_load(edit frame, x + 1, y + 1, knot)
+}

@@ -1,0 +1,62 @@
+// What the screen shows, and what each key does.
+import extra/term_ui as ui
+import extra/tui { Event, Frame, Key }
+import ./app { App }
+import ./board { Origin }
+import ./net { Direction }
+import ./paint
+
+// This runs again after every key or timer, so the state only changes inside a handler.
+pub fn show(edit app: App) {
+  ui.intercept_keys(event => handle(edit app, event))
+  ui.canvas((edit frame) => draw(edit frame, app))
+}
+
+table direction_of(key: Key) -> Direction? {
+  :up or :char('w') or :char('k')    => :up
+  :down or :char('s') or :char('j')  => :down
+  :left or :char('a') or :char('h')  => :left
+  :right or :char('d') or :char('l') => :right
+  else                               => none
+}
+
+// Returns false for an event that the game has no use for, such as Ctrl-C.
+fn handle(edit app: App, event: Event) -> Bool {
+  :key(key, :plain) = event else return false
+  if direction_of(key) is some(direction) {
+    app.run(direction)
+    return true
+  }
+
+  match key {
+    :char('q') => ui.quit()
+    else => return false
+  }
+
+  true
+}
+
+fn draw(edit screen: Frame, app: App) {
+  screen.put_frame(0, 0, paint.blank((screen.columns, screen.rows)))
+  if screen.columns < paint.columns or screen.rows < paint.rows {
+    paint.centered(
+      edit screen,
+      screen.rows / 2,
+      "Enlarge to {paint.columns}x{paint.rows}",
+      paint.plain,
+    )
+    return
+  }
+
+  var stage = paint.blank((paint.columns, paint.rows))
+  draw_game(edit stage, app)
+  screen.put_frame((screen.columns - paint.columns) / 2, (screen.rows - paint.rows) / 2, stage)
+}
+
+fn draw_game(edit stage: Frame, app: App) {
+  game = app.game
+  origin = Origin.centering(game.net)
+  board.draw_net(edit stage, origin, game.net)
+  board.draw_mouse(edit stage, origin, game.net.knots[game.mouse], app.faces_left)
+  paint.centered(edit stage, 23, "arrows run · q quit", paint.faint)
+}
