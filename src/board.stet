@@ -50,10 +50,22 @@ fn draw_cord(edit frame: Frame, origin: Origin, net: Net, cord: Cord) {
   (from, to) = (origin.place(net.knots[cord.from]), origin.place(net.knots[cord.to]))
   (x, y) = min(from, to)
   look = strand(cord.thickness)
-  if from.1 == to.1 {
+  if cord.is_cut {
+    draw_frayed_ends(edit frame, x, y, is_level: from.1 == to.1)
+  } else if from.1 == to.1 {
     frame.put(x + 1, y, look.level.repeat(across - 1), look.style)
   } else {
     for row in 1..down { frame.put(x, y + row, look.upright, look.style) }
+  }
+}
+
+fn draw_frayed_ends(edit frame: Frame, x: Int, y: Int, is_level: Bool) {
+  if is_level {
+    frame.put(x + 1, y, "╴", paint.faint)
+    frame.put(x + across - 1, y, "╶", paint.faint)
+  } else {
+    frame.put(x, y + 1, "'", paint.faint)
+    frame.put(x, y + down - 1, ".", paint.faint)
   }
 }
 
@@ -78,4 +90,23 @@ pub fn draw_mouse(edit frame: Frame, origin: Origin, knot: Knot, faces_left: Boo
   (x, y) = origin.place(knot)
   frame.put(x - 2, y, if faces_left { "<:3)~" } else { "~(E:>" }, paint.mouse)
   draw_load(edit frame, x + 1, y + 1, knot)
+}
+
+pub fn draw_legend(edit frame: Frame, row: Int) {
+  var entries: List<(Text, Style, Text)> = [
+    ("\\3/", paint.dove, "dove"),
+    ("(2)", paint.weight, "weight"),
+    ("[▼]", paint.peg, "peg"),
+  ]
+  for thickness in Thickness.all {
+    look = strand(thickness)
+    entries.push((look.level.repeat(3), look.style, "{thickness.name} {thickness.gnaw_ticks}"))
+  }
+
+  var x = 3
+  for (sign, style, meaning) in entries {
+    frame.put(x, row, sign, style)
+    frame.put(x + 4, row, meaning, paint.faint)
+    x += meaning.size + 7
+  }
 }

@@ -61,3 +61,9 @@ pub fn Net.cord_toward(self, knot: Size, direction: Direction) -> Size? {
       and @knots[knot].is_next_to(@knots[cord.far_end(knot)], direction)
   })
 }
+
+pub fn Net.cut(edit self, cord: Size) {
+  require cord < @cords.size
+
+  @cords[cord].is_cut = true
+}

@@ -11,6 +11,8 @@ fn on_night(color: u8, bold: Bool = false) -> Style {
 
 pub const plain = on_night(252)
 pub const faint = on_night(244)
+pub const notice = on_night(221)
+pub const alarm = on_night(203, bold: true)
 pub const thread = on_night(187)
 pub const twine = on_night(143)
 pub const rope = on_night(130)

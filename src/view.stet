@@ -5,6 +5,7 @@ import ./app { App }
 import ./board { Origin }
 import ./net { Direction }
 import ./paint
+import ./status
 
 // This runs again after every key or timer, so the state only changes inside a handler.
 pub fn show(edit app: App) {
@@ -22,13 +23,20 @@ table direction_of(key: Key) -> Direction? {
 
 // Returns false for an event that the game has no use for, such as Ctrl-C.
 fn handle(edit app: App, event: Event) -> Bool {
-  :key(key, :plain) = event else return false
+  (key, is_shifted) = match event {
+    :key(:char(letter), :plain) => (Key.char(letter.lower_ascii()), letter is 'A'..='Z')
+    :key(other, :plain) => (other, false)
+    :key(other, :shift) => (other, true)
+    else => return false
+  }
+
   if direction_of(key) is some(direction) {
-    app.run(direction)
+    app.steer(direction, is_shifted)
     return true
   }
 
   match key {
+    :char(' ') => app.toggle_teeth()
     :char('q') => ui.quit()
     else => return false
   }
@@ -58,5 +66,5 @@ fn draw_game(edit stage: Frame, app: App) {
   origin = Origin.centering(game.net)
   board.draw_net(edit stage, origin, game.net)
   board.draw_mouse(edit stage, origin, game.net.knots[game.mouse], app.faces_left)
-  paint.centered(edit stage, 23, "arrows run · q quit", paint.faint)
+  status.draw(edit stage, app)
 }

@@ -20,3 +20,19 @@ test "arrows, WASD and HJKL all run" {
 test "a terminal that's too small says so" {
   expect screen_after("", each((79, 24), (80, 23))).contains("Enlarge to 80x24")
 }
+
+test "Shift or Space makes a direction gnaw" {
+  screen = screen_after(each("\x1b[1;2C", "D", "L", " \x1b[C", " d"))
+  expect screen.contains("~(E:>     ╶•") and screen.contains("time 38")
+}
+
+test "Space gnaws just once, and a second Space cancels it" {
+  expect screen_after(" ").contains("Gnaw which way?")
+  expect screen_after("  d").contains("time 39")
+  expect screen_after(" ds").contains("time 37")
+}
+
+test "a refused move says why, until the next one" {
+  expect screen_after("w").contains("There's no cord that way.")
+  expect not screen_after("wd").contains("There's no cord that way.")
+}
