@@ -1,7 +1,8 @@
 // Draws the net, and the mouse on it.
 import extra/tui { Frame, Style }
-import ./net { Cord, Knot, Net, Thickness }
+import ./net { Knot, Net, Thickness }
 import ./paint
+import ./pieces { Piece }
 
 // The distances between knots on the screen.
 const across = 9
@@ -37,35 +38,67 @@ pub fn Origin.place(self, knot: Knot) -> (Int, Int) {
   (@x + Int(knot.column) * across, @y + Int(knot.row) * down)
 }
 
-pub fn draw_net(edit frame: Frame, origin: Origin, net: Net) {
-  for cord in net.cords { draw_cord(edit frame, origin, net, cord) }
-  for knot in net.knots {
+// Draws the pieces that haven't lifted. Cords that the mouse can't reach are faint.
+pub fn draw_grounded(edit frame: Frame, origin: Origin, net: Net, survey: [Piece]) {
+  draw_part(
+    edit frame,
+    origin,
+    net,
+    is_shown: knot => not survey[knot].lifts(),
+    is_faint: knot => not survey[knot].has_mouse,
+  )
+}
+
+fn draw_part(
+  edit frame: Frame,
+  origin: Origin,
+  net: Net,
+  is_shown: fn(Size) -> Bool,
+  is_faint: fn(Size) -> Bool,
+) {
+  for cord in net.cords {
+    (from, to) = (origin.place(net.knots[cord.from]), origin.place(net.knots[cord.to]))
+    if cord.is_cut {
+      if is_shown(cord.from) { draw_frayed_end(edit frame, from, toward: to) }
+      if is_shown(cord.to) { draw_frayed_end(edit frame, to, toward: from) }
+    } else if is_shown(cord.from) {
+      draw_cord(edit frame, from, to, cord.thickness, is_faint(cord.from))
+    }
+  }
+
+  for at, knot in net.knots {
+    if not is_shown(at) { continue }
     (x, y) = origin.place(knot)
-    frame.put(x, y, "•", paint.twine)
+    frame.put(x, y, "•", if is_faint(at) { paint.faint } else { paint.twine })
     draw_load(edit frame, x - 1, y, knot)
   }
 }
 
-fn draw_cord(edit frame: Frame, origin: Origin, net: Net, cord: Cord) {
-  (from, to) = (origin.place(net.knots[cord.from]), origin.place(net.knots[cord.to]))
+fn draw_cord(
+  edit frame: Frame,
+  from: (Int, Int),
+  to: (Int, Int),
+  thickness: Thickness,
+  is_faint: Bool,
+) {
   (x, y) = min(from, to)
-  look = strand(cord.thickness)
-  if cord.is_cut {
-    draw_frayed_ends(edit frame, x, y, is_level: from.1 == to.1)
-  } else if from.1 == to.1 {
-    frame.put(x + 1, y, look.level.repeat(across - 1), look.style)
+  look = strand(thickness)
+  style = if is_faint { paint.faint } else { look.style }
+  if from.1 == to.1 {
+    frame.put(x + 1, y, look.level.repeat(across - 1), style)
   } else {
-    for row in 1..down { frame.put(x, y + row, look.upright, look.style) }
+    for row in 1..down { frame.put(x, y + row, look.upright, style) }
   }
 }
 
-fn draw_frayed_ends(edit frame: Frame, x: Int, y: Int, is_level: Bool) {
-  if is_level {
-    frame.put(x + 1, y, "╴", paint.faint)
-    frame.put(x + across - 1, y, "╶", paint.faint)
-  } else {
+fn draw_frayed_end(edit frame: Frame, from: (Int, Int), toward: (Int, Int)) {
+  (x, y) = from
+  if toward.1 == y {
+    frame.put(x + (toward.0 - x).sign(), y, "~", paint.faint)
+  } else if toward.1 > y {
     frame.put(x, y + 1, "'", paint.faint)
-    frame.put(x, y + down - 1, ".", paint.faint)
+  } else {
+    frame.put(x, y - 1, ",", paint.faint)
   }
 }
 

@@ -54,3 +54,34 @@ test "a cord that there's no time for is left whole" {
   expect game.gnaw(:right) fails :no_time
   expect game == start
 }
+
+// Plays moves that are written as the game's keys: a and d run, and a capital gnaws.
+fn ending_after(drawing: Str, keys: Str, ticks: Size) -> Ending? {
+  var game = game_of(drawing, ticks)
+  for key in keys.chars {
+    direction = if key.lower_ascii() == 'a' { Direction.left } else { Direction.right }
+    if key is 'A'..='Z' { game.gnaw(direction) } else { game.run(direction) }
+  }
+
+  game.ending()
+}
+
+test ending_after {
+  "Pm----d1", "", 9            => none
+  "Pm----d1", "D", 9           => :cleared
+  "Pm----d1", "D", 2           => :cleared  // On the very last tick.
+  "Pm----d1", "da", 2          => :caught
+  "Pm----d1", "dA", 9          => :cleared  // She rides out with the last dove.
+  "d1----Pm----d1", "dA", 9    => :carried_off
+  "Pm----d1----w2", "D", 9     => :cut_off
+  "Pm----d1w2--d3", "dD", 9    => :too_weak
+  "Pm----d1w1", "dA", 9        => :marooned
+  "Pm----o-----d1w1", "dA", 9  => none      // Her own weight holds it down,
+  "Pm----o-----d1w1", "dAD", 9 => :cleared  // until she cuts herself off it.
+}
+
+test "nothing moves once the game is over" {
+  var game = game_of("o-----Pm----d1")
+  game.gnaw(:right)
+  expect game.run(:left) fails :is_over
+}

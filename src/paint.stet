@@ -12,6 +12,7 @@ fn on_night(color: u8, bold: Bool = false) -> Style {
 pub const plain = on_night(252)
 pub const faint = on_night(244)
 pub const notice = on_night(221)
+pub const cheer = on_night(120, bold: true)
 pub const alarm = on_night(203, bold: true)
 pub const thread = on_night(187)
 pub const twine = on_night(143)

@@ -64,7 +64,11 @@ fn draw(edit screen: Frame, app: App) {
 fn draw_game(edit stage: Frame, app: App) {
   game = app.game
   origin = Origin.centering(game.net)
-  board.draw_net(edit stage, origin, game.net)
-  board.draw_mouse(edit stage, origin, game.net.knots[game.mouse], app.faces_left)
+  survey = game.survey()
+  board.draw_grounded(edit stage, origin, game.net, survey)
+  if not survey[game.mouse].lifts() {
+    board.draw_mouse(edit stage, origin, game.net.knots[game.mouse], app.faces_left)
+  }
+
   status.draw(edit stage, app)
 }

@@ -23,7 +23,7 @@ test "a terminal that's too small says so" {
 
 test "Shift or Space makes a direction gnaw" {
   screen = screen_after(each("\x1b[1;2C", "D", "L", " \x1b[C", " d"))
-  expect screen.contains("~(E:>     ╶•") and screen.contains("time 38")
+  expect screen.contains("~(E:>     ~•") and screen.contains("time 38")
 }
 
 test "Space gnaws just once, and a second Space cancels it" {
@@ -35,4 +35,13 @@ test "Space gnaws just once, and a second Space cancels it" {
 test "a refused move says why, until the next one" {
   expect screen_after("w").contains("There's no cord that way.")
   expect not screen_after("wd").contains("There's no cord that way.")
+}
+
+test "the sums for the mouse's piece are shown" {
+  expect screen_after("").contains("Your piece: 2 pegs · strength 2 · weight 1 + 1 for you")
+}
+
+test "a piece that lifts leaves the screen" {
+  screen = screen_after("SdSdsA")
+  expect screen.contains("Every dove is free!") and not screen.contains(`\2/`)
 }
