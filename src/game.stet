@@ -1,6 +1,6 @@
 // The rules of one attempt at one net. This module knows nothing about the screen.
-import ./net { Direction, Net }
-import ./pieces { Piece }
+import ./net { Cord, Direction, Net }
+import ./pieces { Piece, should_lift }
 
 // Time is counted in ticks, which pass only when the mouse moves.
 pub const run_ticks = 1
@@ -28,10 +28,23 @@ pub fn Game.new(take net: Net, mouse: Size, ticks: Size) -> Game {
 }
 
 // Returns the piece that each knot is in.
-pub fn Game.survey(self) -> List<Piece> { pieces.survey(@net, @mouse) }
+pub fn Game.survey(self) -> List<Piece> {
+  claim result.size == @net.knots.size
+  claim every knot, piece in result { piece.lifts() == should_lift(@net, @mouse, knot) }
+
+  pieces.survey(@net, @mouse)
+}
+
+pub spec fn Game.has_freed_every_dove(self) -> Bool {
+  every at, knot in @net.knots { knot.strength == 0 or should_lift(@net, @mouse, at) }
+}
 
 // Returns the positions of the knots whose doves haven't flown.
 pub fn Game.trapped_doves(self, survey: [Piece]) -> List<Size> {
+  require survey.size == @net.knots.size
+  claim result.is_empty()
+    == every at, knot in @net.knots { knot.strength == 0 or survey[at].lifts() }
+
   var trapped = List<Size>()
   for at, knot in @net.knots {
     if knot.has_dove() and not survey[at].lifts() { trapped.push(at) }
@@ -42,6 +55,9 @@ pub fn Game.trapped_doves(self, survey: [Piece]) -> List<Size> {
 
 // Returns none while the game goes on. It ends early where it's plain that no time would be enough.
 pub fn Game.ending(self) -> Ending? {
+  claim (result == :cleared) == @has_freed_every_dove()
+  claim if result is none { not should_lift(@net, @mouse, @mouse) }
+
   survey = @survey()
   trapped = @trapped_doves(survey)
   if trapped.is_empty() { return :cleared }
@@ -52,8 +68,34 @@ pub fn Game.ending(self) -> Ending? {
   if @ticks_left == 0 { :caught } else { none }
 }
 
+spec fn is_gnawed(before: Game, after: Game, at: Int) -> Bool {
+  cord = before.net.cords.get(at) else return false
+  not cord.is_cut
+    and (cord.from == before.mouse or cord.to == before.mouse)
+    and after.ticks_left == before.ticks_left - cord.thickness.gnaw_ticks
+    and after.net.cords
+      == before.net.cords[..at] + [Cord { ..cord, is_cut: true }] + before.net.cords[at + 1..]
+}
+
 // She stays on her own knot while she gnaws.
 pub fn Game.play(edit self, move: Move) {
+  claim if fails { identical(self, old self) }
+  claim @net.knots == old @net.knots
+
+  // A run takes her along one whole cord, and changes nothing in the net.
+  claim if succeeds and move.action is :run {
+    @net == old @net and @ticks_left == old @ticks_left - 1 and any cord in @net.cords {
+      not cord.is_cut
+        and ((cord.from, cord.to) == (old @mouse, @mouse)
+          or (cord.to, cord.from) == (old @mouse, @mouse))
+    }
+  }
+
+  // A gnaw cuts one whole cord at her knot, takes that cord's time, and mends no other.
+  claim if succeeds and move.action is :gnaw {
+    @mouse == old @mouse and any at in 0..@net.cords.size { is_gnawed(old self, self, at) }
+  }
+
   if @ending() is not none { fail Refusal.is_over }
   at = @net.cord_toward(@mouse, move.direction) else fail Refusal.no_cord
   cord = @net.cords[at]

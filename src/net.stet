@@ -13,6 +13,8 @@ pub table Thickness | gnaw_ticks: Int {
   rope              | 7
 }
 
+claim 0 < Thickness.thread.gnaw_ticks < Thickness.twine.gnaw_ticks < Thickness.rope.gnaw_ticks
+
 // A strength or a weight, which the screen shows as one digit.
 pub type Digit = Int where 0 <= it <= 9
 
@@ -54,6 +56,9 @@ pub fn Net.new(take knots: List<Knot>, take cords: List<Cord>) -> Net {
 // Returns the position of the whole cord that leads from this knot in this direction.
 pub fn Net.cord_toward(self, knot: Size, direction: Direction) -> Size? {
   require knot < @knots.size
+  claim if result is some(at) {
+    at < @cords.size and not @cords[at].is_cut and @cords[at].touches(knot)
+  }
 
   @cords.find_where(cord => {
     not cord.is_cut
