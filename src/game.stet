@@ -1,6 +1,7 @@
 // The rules of one attempt at one net. This module knows nothing about the screen.
+import ./lift_rule { is_joined, should_lift }
 import ./net { Cord, Direction, Net }
-import ./pieces { Piece, should_lift }
+import ./pieces { Piece }
 
 // Time is counted in ticks, which pass only when the mouse moves.
 pub const run_ticks = 1
@@ -82,6 +83,11 @@ pub fn Game.play(edit self, move: Move) {
   claim if fails { identical(self, old self) }
   claim @net.knots == old @net.knots
 
+  // What has flown never comes back down.
+  claim every knot in 0..@net.knots.size {
+    if should_lift(old @net, old @mouse, knot) { should_lift(@net, @mouse, knot) }
+  }
+
   // A run takes her along one whole cord, and changes nothing in the net.
   claim if succeeds and move.action is :run {
     @net == old @net and @ticks_left == old @ticks_left - 1 and any cord in @net.cords {
@@ -107,7 +113,22 @@ pub fn Game.play(edit self, move: Move) {
   if ticks > @ticks_left { fail Refusal.no_time }
   @ticks_left -= ticks
   match move.action {
-    :run => @mouse = cord.far_end(@mouse)
-    :gnaw => @net.cut(at)
+    :run => {
+      prove every knot in 0..@net.knots.size {
+        is_joined(@net.cords, knot, cord.from) == is_joined(@net.cords, knot, cord.to)
+      } by {
+        lift_rule.whole_cords_join(@net.cords, knot)
+      }
+
+      @mouse = cord.far_end(@mouse)
+    }
+    :gnaw => {
+      @net.cut(at)
+      prove every knot in 0..@net.knots.size {
+        if should_lift(old @net, @mouse, knot) { should_lift(@net, @mouse, knot) }
+      } by {
+        lift_rule.flown_piece_survives_cut(old @net, @net, @mouse, knot)
+      }
+    }
   }
 }

@@ -2,7 +2,8 @@
 //
 // Nothing records that a piece has flown. That follows from the cuts and from where the mouse is,
 // so it can't lag behind them.
-import ./net { Cord, Knot, Net }
+import ./lift_rule { is_joined, piece_total, should_lift }
+import ./net { Cord, Net }
 
 pub const mouse_weight = 1
 
@@ -17,46 +18,6 @@ pub data Piece {
 }
 
 pub fn Piece.lifts(self) -> Bool { @pegs == 0 and @strength >= @weight }
-
-// Whether whole cords lead from one knot to the other, either without the last cord or across it.
-pub spec fn is_joined(cords: [Cord], a: Int, b: Int) -> Bool {
-  last = cords.last() else return a == b
-  rest = cords[..cords.size - 1]
-  if is_joined(rest, a, b) { return true }
-  not last.is_cut
-    and ((is_joined(rest, a, last.from) and is_joined(rest, last.to, b))
-      or (is_joined(rest, a, last.to) and is_joined(rest, last.from, b)))
-}
-
-// The next two lemmas show that `is_joined` means what it says. A walk along whole cords never
-// leaves its piece,
-pub proof fn whole_cords_join(cords: [Cord], start: Int) {
-  claim is_joined(cords, start, start)
-  claim every cord in cords {
-    cord.is_cut or is_joined(cords, start, cord.from) == is_joined(cords, start, cord.to)
-  }
-}
-
-// and no piece spans a line that only cut cords cross.
-pub proof fn cut_cords_part(cords: [Cord], side: [Int], a: Int, b: Int) {
-  require every cord in cords { cord.is_cut or side.has(cord.from) == side.has(cord.to) }
-  claim if is_joined(cords, a, b) { side.has(a) == side.has(b) }
-}
-
-// Adds up an amount over the knots before `end` that are in the same piece as this one.
-spec fn piece_total(net: Net, knot: Int, end: Int, amount: fn(Knot) -> Int) -> Int {
-  range_list(0, min(end, net.knots.size))
-    .sum(at => if is_joined(net.cords, knot, at) { amount(net.knots[at]) } else { 0 })
-}
-
-// The rule in the spec's words, for the piece that this knot is in.
-pub spec fn should_lift(net: Net, mouse: Int, knot: Int) -> Bool {
-  end = net.knots.size
-  rider = if is_joined(net.cords, knot, mouse) { 1 } else { 0 }
-  piece_total(net, knot, end, each => if each.is_pegged { 1 } else { 0 }) == 0
-    and piece_total(net, knot, end, each => each.strength)
-      >= piece_total(net, knot, end, each => each.weight) + rider
-}
 
 // Returns the piece that each knot is in, when the mouse is at this knot.
 pub fn survey(net: Net, mouse: Size) -> List<Piece> {
