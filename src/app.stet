@@ -1,17 +1,13 @@
 // The state of the interface, and what the player can do to it.
+import ./catalog { Level, Number }
 import ./game { Game, Move, Refusal }
 import ./net { Direction }
-import ./sketch
-
-const first_net = """
-  Pm----o=====o-----P
-  |     H     |     |
-  o-----d2####w1----o
-  """
 
 pub type App {
-  pub readonly start: Game,
+  pub readonly level: Level,
   pub readonly game: Game,
+  // The game as it was before each move.
+  pub readonly history: List<Game> = [],
   pub readonly faces_left: Bool = false,
   // Whether the next direction gnaws instead of running.
   pub readonly has_teeth_bared: Bool = false,
@@ -19,10 +15,23 @@ pub type App {
   pub readonly refusal: Refusal? = none,
 }
 
-pub fn App.new() -> App {
-  drawn = sketch.read(first_net)
-  start = Game.new(drawn.net, drawn.mouse, 40)
-  App { start, game: start }
+pub fn App.new(number: Number) -> App { App.starting(catalog.level(number)) }
+
+fn App.starting(take level: Level) -> App { App { game: level.puzzle.start, level } }
+
+pub fn App.restart(edit self) { self = App.starting(@level) }
+
+// Goes forward or back by this many nets, if there's one there.
+pub fn App.skip(edit self, step: Int) {
+  if @level.number.checked_add(step) is some(target) and Number.of(target) is some(number) {
+    self = App.new(number)
+  }
+}
+
+// Goes on from a game that has ended: to the next net after a win, and to another try after a loss.
+pub fn App.carry_on(edit self) {
+  ending = @game.ending() else return
+  if ending is :cleared { @skip(1) } else { @restart() }
 }
 
 pub fn App.toggle_teeth(edit self) {
@@ -37,6 +46,18 @@ pub fn App.steer(edit self, direction: Direction, is_shifted: Bool) {
 fn App.play(edit self, move: Move) {
   @has_teeth_bared = false
   @refusal = none
+  before = @game
+  @game.play(move) catch refusal {
+    @refusal = refusal
+    return
+  }
+
+  @history.push(before)
   if move.direction.columns != 0 { @faces_left = move.direction is :left }
-  @game.play(move) catch refusal { @refusal = refusal }
+}
+
+pub fn App.undo(edit self) {
+  @has_teeth_bared = false
+  @refusal = none
+  if @history.pop() is some(earlier) { @game = earlier }
 }

@@ -7,10 +7,15 @@ import screen_io { ScreenIo }
 import terminal
 import extra/term_ui as ui
 import ./app { App }
+import ./catalog
 import ./view
 
 // Gnaw a fowler's net into pieces that the trapped doves can lift.
-data Options is cli.Cli {}
+data Options {
+  net: catalog.Number = 1,  // start at this net
+}
+
+Options is cli.Cli { net as "--net NUMBER" }
 
 // How long the program has to finish after a signal such as SIGTERM.
 const time_to_stop = 5s
@@ -31,10 +36,15 @@ fn run_on_screen(edit app: App) -> ui.Ending {
 }
 
 fn main() -> u8 {
-  _ = cli.read<Options>("mouse-net") catch e { return cli.report(e) }
-  var app = App.new()
+  options = cli.read<Options>("mouse-net") catch e { return cli.report(e) }
+  var app = App.new(options.net)
   ending = run_on_screen(edit app) catch e {
     return io.report(1, "mouse-net: can't use the terminal: {e}")
+  }
+
+  // Nothing is saved, so this is how the player keeps their place.
+  if app.level.number > 1 {
+    Console.print("To come back to this net, add --net {app.level.number}")
   }
 
   match ending {

@@ -36,3 +36,18 @@ test "it says so if there's no terminal" {
   Terminal.attached = false
   expect main() == 1 and Log.lines.any(line => line.contains("can't use the terminal"))
 }
+
+test "--net chooses the first net, and quitting says how to come back" {
+  run_as_written()
+  Env.arguments = ["--net", "3"]
+  Stdin.after(1s, "n")
+  Stdin.after(2s, "q")
+  expect main() == 0
+  expect Stdout.out.contains("Thick and Thin") and Stdout.out.contains("add --net 4")
+}
+
+test "--net refuses what isn't a net's number" {
+  run_as_written()
+  Env.arguments = ["--net", each("0", "-1", "two", "9223372036854775808")]
+  expect main() == 2
+}

@@ -6,6 +6,7 @@ import ./game { Ending }
 import ./paint
 import ./pieces { Piece, mouse_weight }
 
+const title_row = 0
 const path_row = 1
 const scales_row = 20
 const message_row = 21
@@ -16,17 +17,20 @@ const keys_row = 23
 const path_start = 2
 const path_end = 62
 
+const keys = "arrows run · Shift+arrow gnaws · u undo · r restart · n next · p back · q quit"
+
 pub fn draw(edit stage: Frame, app: App) {
-  draw_fowler(edit stage, app.game.ticks_left, app.start.ticks_left)
-  if app.game.ending() is none { draw_scales(edit stage, app.game.survey()[app.game.mouse]) }
-  draw_message(edit stage, app)
+  stage.put(path_start, title_row, "Net {app.level.number}: {app.level.title}", paint.plain)
+  draw_fowler(edit stage, app.game.ticks_left, app.level.puzzle.start.ticks_left)
+  if app.game.ending() is some(ending) {
+    draw_ending(edit stage, app, ending)
+  } else {
+    draw_scales(edit stage, app.game.survey()[app.game.mouse])
+    draw_advice(edit stage, app)
+  }
+
   board.draw_legend(edit stage, legend_row)
-  paint.centered(
-    edit stage,
-    keys_row,
-    "arrows run · Shift or Space + arrow gnaws · q quit",
-    paint.faint,
-  )
+  paint.centered(edit stage, keys_row, keys, paint.faint)
 }
 
 fn draw_fowler(edit stage: Frame, ticks_left: Size, ticks_given: Size) {
@@ -54,17 +58,45 @@ table announce(ending: Ending) -> Str {
   :caught      => "The fowler is back."
 }
 
-fn draw_message(edit stage: Frame, app: App) {
-  (text, style) = if app.game.ending() is some(ending) {
-    (announce(ending), if ending is :cleared { paint.cheer } else { paint.alarm })
-  } else if app.refusal == :no_cord {
-    ("There's no cord that way.", paint.notice)
-  } else if app.refusal == :no_time {
-    ("There isn't time left to gnaw through that.", paint.notice)
-  } else if app.has_teeth_bared {
-    ("Gnaw which way? Space cancels.", paint.notice)
+fn draw_ending(edit stage: Frame, app: App, ending: Ending) {
+  if ending is :cleared {
+    puzzle = app.level.puzzle
+    taken = puzzle.start.ticks_left - app.game.ticks_left
+    verdict = if taken < puzzle.par {
+      "Under par! ★★★"
+    } else if taken == puzzle.par {
+      "Right on par. ★★"
+    } else {
+      "Par is {puzzle.par}. ★"
+    }
+
+    paint.centered(
+      edit stage,
+      scales_row,
+      "{announce(ending)} You took {taken}. {verdict}",
+      paint.cheer,
+    )
+    paint.centered(edit stage, message_row, "Press Enter for the next net.", paint.plain)
   } else {
-    return
+    paint.centered(edit stage, scales_row, announce(ending), paint.alarm)
+    paint.centered(
+      edit stage,
+      message_row,
+      "Press u to take back a move, or Enter to start again.",
+      paint.plain,
+    )
+  }
+}
+
+fn draw_advice(edit stage: Frame, app: App) {
+  (text, style) = if app.refusal == :no_cord {
+    ("There's no cord that way.", paint.alarm)
+  } else if app.refusal == :no_time {
+    ("There isn't time left to gnaw through that.", paint.alarm)
+  } else if app.has_teeth_bared {
+    ("Gnaw which way? Space cancels.", paint.cheer)
+  } else {
+    (app.level.hint[..], paint.notice)
   }
 
   paint.centered(edit stage, message_row, text, style)

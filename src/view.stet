@@ -37,6 +37,11 @@ fn handle(edit app: App, event: Event) -> Bool {
 
   match key {
     :char(' ') => app.toggle_teeth()
+    :char('u') | :backspace => app.undo()
+    :char('r') => app.restart()
+    :char('n') => app.skip(1)
+    :char('p') => app.skip(-1)
+    :enter => app.carry_on()
     :char('q') => ui.quit()
     else => return false
   }

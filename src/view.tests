@@ -1,47 +1,69 @@
 // A Session runs the view with no terminal.
+import ./catalog { Number }
 
-// Returns the text on the screen after these keys are typed.
-fn screen_after(keys: Str, size: (Int, Int) = (80, 24)) -> Text {
-  var app = App.new(), session = ui.Session.new(size)
+// Returns the text on the screen after these keys are typed at this net.
+fn screen_after(number: Number, keys: Str, size: (Int, Int) = (80, 24)) -> Text {
+  var app = App.new(number), session = ui.Session.new(size)
   session.send_keys(keys)
   frame = session.render((edit provider) => with ui.View = edit provider { show(edit app) })
   frame.text()
 }
 
 test "the net is drawn with its doves, weights, pegs and cords" {
-  expect screen_after("").contains(`•┄┄┄┄┄┄┄\2/══════(1)┄┄┄┄┄┄┄•`)
-  expect screen_after("").contains("~(E:>┄┄┄┄┄┄•━━━━━━━━•┄┄┄┄┄┄┄[▼]")
+  expect screen_after(2, "").contains(`•┄┄┄┄┄┄┄\3/══════(2)┄┄┄┄┄┄(3)`)
+  expect screen_after(2, "").contains("~(E:>━━━━━━•━━━━━━━━•━━━━━━━[▼]")
 }
 
 test "arrows, WASD and HJKL all run" {
-  expect screen_after(each("\x1b[C", "d", "l")).contains("[▼]┄┄┄┄┄~(E:>")
+  expect screen_after(2, each("\x1b[C", "d", "l")).contains("[▼]━━━━━~(E:>")
 }
 
 test "a terminal that's too small says so" {
-  expect screen_after("", each((79, 24), (80, 23))).contains("Enlarge to 80x24")
+  expect screen_after(1, "", each((79, 24), (80, 23))).contains("Enlarge to 80x24")
 }
 
 test "Shift or Space makes a direction gnaw" {
-  screen = screen_after(each("\x1b[1;2C", "D", "L", " \x1b[C", " d"))
-  expect screen.contains("~(E:>     ~•") and screen.contains("time 38")
+  screen = screen_after(2, each("\x1b[1;2C", "D", "L", " \x1b[C", " d"))
+  expect screen.contains("~(E:>     ~•") and screen.contains("time 14")
 }
 
 test "Space gnaws just once, and a second Space cancels it" {
-  expect screen_after(" ").contains("Gnaw which way?")
-  expect screen_after("  d").contains("time 39")
-  expect screen_after(" ds").contains("time 37")
+  expect screen_after(2, " ").contains("Gnaw which way?")
+  expect screen_after(2, "  d").contains("time 17")
+  expect screen_after(2, " ds").contains("time 13")
 }
 
 test "a refused move says why, until the next one" {
-  expect screen_after("w").contains("There's no cord that way.")
-  expect not screen_after("wd").contains("There's no cord that way.")
+  expect screen_after(2, "w").contains("There's no cord that way.")
+  expect not screen_after(2, "wd").contains("There's no cord that way.")
+  expect screen_after(1, "dA").contains("There isn't time")
 }
 
 test "the sums for the mouse's piece are shown" {
-  expect screen_after("").contains("Your piece: 2 pegs · strength 2 · weight 1 + 1 for you")
+  expect screen_after(2, "").contains("Your piece: 2 pegs · strength 3 · weight 5 + 1 for you")
 }
 
 test "a piece that lifts leaves the screen" {
-  screen = screen_after("SdSdsA")
-  expect screen.contains("Every dove is free!") and not screen.contains(`\2/`)
+  screen = screen_after(1, "ddD")
+  expect screen.contains("Every dove is free") and not screen.contains(`\1/`)
+}
+
+test "each lesson's trap loses, and says why" {
+  (number, keys, message) = each(
+    (1, "dadadad", "The fowler is back."),
+    (4, "dD", "You've cut your last way"),
+    (5, "dddsWADS", "Up you go!"),
+    (5, "dddsWASdA", "too weak"),
+  )
+  expect screen_after(number, keys).contains(message)
+}
+
+test "u takes back a move, even one that lost, and r takes back all of them" {
+  expect screen_after(4, "dDu") == screen_after(4, "d")
+  expect screen_after(4, each("u", "dDuuu", "dDr", "dD\r")) == screen_after(4, "")
+}
+
+test "Enter goes on after a win, and n and p change nets at any time" {
+  expect screen_after(1, each("ddD\r", "dn", "nnp", "pn")) == screen_after(2, "")
+  expect screen_after(1, "d\r") == screen_after(1, "d")
 }

@@ -30,8 +30,8 @@ fn main() {
   terminal = Exec.stream(child, :input) else panic("it has no terminal")
   var screen = tui.Pane.new(80, 24, 0)
   wait_for(terminal, edit screen, "~(E:>")
-  terminal.add("a".bytes)
-  wait_for(terminal, edit screen, "<:3)~")
+  terminal.add("ddD".bytes)
+  wait_for(terminal, edit screen, "Every dove is free!")
   terminal.add("q".bytes)
 
   // Read to the end, since it can't end while the terminal's buffer is full.
