@@ -16,3 +16,22 @@ test par_and_time {
 test "every hint fits on the screen" {
   expect lessons.all.all(lesson => lesson.hint.char_count() <= 78)
 }
+
+fn expect_fair(number: Number) {
+  found = level(number).puzzle
+  survey = found.start.survey()
+  expect found.start.ending() is none and survey.all(piece => piece.has_mouse and piece.pegs > 0)
+  expect found.start.net.knots.any(knot => knot.has_dove() and knot.strength < knot.weight)
+  expect puzzle.clears(found.start, found.solution) and found.par < found.start.ticks_left
+}
+
+test "a woven net starts whole, has a weak dove, and can be cleared with time to spare" {
+  expect_fair(each(7..=26))
+}
+
+test "so does the last net of all" { expect_fair(Int.max_value()) }
+
+test "a number always gives the same net, and the next gives another" {
+  expect level(9).puzzle.start == level(9).puzzle.start
+  expect level(9).puzzle.start.net != level(10).puzzle.start.net
+}

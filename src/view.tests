@@ -1,5 +1,6 @@
 // A Session runs the view with no terminal.
 import ./catalog { Number }
+import ./game { Move }
 
 // Returns the text on the screen after these keys are typed at this net.
 fn screen_after(number: Number, keys: Str, size: (Int, Int) = (80, 24)) -> Text {
@@ -66,4 +67,32 @@ test "u takes back a move, even one that lost, and r takes back all of them" {
 test "Enter goes on after a win, and n and p change nets at any time" {
   expect screen_after(1, each("ddD\r", "dn", "nnp", "pn")) == screen_after(2, "")
   expect screen_after(1, "d\r") == screen_after(1, "d")
+}
+
+// Returns the keys that make these moves.
+fn keys_for(moves: [Move]) -> Text {
+  moves
+    .map(move => {
+      keys = if move.action is :gnaw { "WSAD" } else { "wsad" }
+      "{Char(keys[Int(move.direction)])}"
+    })
+    .join("")
+}
+
+test "typing a net's solution clears it" {
+  number = each(1, 2, 3, 4, 5, 6, 7, 11, 15, 19, 23)
+  keys = keys_for(catalog.level(number).puzzle.solution)
+  expect screen_after(number, keys).contains("Every dove is free")
+}
+
+test "every peg, dove and weight of the largest net is on the screen" {
+  knots = catalog.level(23).puzzle.start.net.knots
+  board_rows = screen_after(23, "").lines()[2..20].join("\n")
+  expect board_rows.count("[▼]") == knots.count(knot => knot.is_pegged)
+  expect board_rows.count("/") == knots.count(knot => knot.has_dove())
+  expect board_rows.count(")") == knots.count(knot => knot.weight > 0)
+}
+
+test "there's no net after the last" {
+  expect screen_after(Int.max_value(), "n").contains("Net 9223372036854775807")
 }
