@@ -1,14 +1,14 @@
 // The state of the interface, and what the player can do to it.
 import ./catalog { Level, Number }
-import ./game { Game, Move, Refusal }
+import ./game { Move, Refusal }
 import ./net { Direction }
+import ./scene { Scene }
 
 pub type App {
   pub readonly level: Level,
-  pub readonly game: Game,
-  // The game as it was before each move.
-  pub readonly history: List<Game> = [],
-  pub readonly faces_left: Bool = false,
+  pub readonly scene: Scene,
+  // The scene as it was before each move.
+  pub readonly history: List<Scene> = [],
   // Whether the next direction gnaws instead of running.
   pub readonly has_teeth_bared: Bool = false,
   // Why the last move wasn't made.
@@ -17,7 +17,7 @@ pub type App {
 
 pub fn App.new(number: Number) -> App { App.starting(catalog.level(number)) }
 
-fn App.starting(take level: Level) -> App { App { game: level.puzzle.start, level } }
+fn App.starting(take level: Level) -> App { App { scene: Scene.new(level.puzzle.start), level } }
 
 pub fn App.restart(edit self) { self = App.starting(@level) }
 
@@ -30,7 +30,7 @@ pub fn App.skip(edit self, step: Int) {
 
 // Goes on from a game that has ended: to the next net after a win, and to another try after a loss.
 pub fn App.carry_on(edit self) {
-  ending = @game.ending() else return
+  ending = @scene.game.ending() else return
   if ending is :cleared { @skip(1) } else { @restart() }
 }
 
@@ -46,18 +46,19 @@ pub fn App.steer(edit self, direction: Direction, is_shifted: Bool) {
 fn App.play(edit self, move: Move) {
   @has_teeth_bared = false
   @refusal = none
-  before = @game
-  @game.play(move) catch refusal {
+  before = @scene.at_rest()
+  @scene.play(move) catch refusal {
     @refusal = refusal
     return
   }
 
   @history.push(before)
-  if move.direction.columns != 0 { @faces_left = move.direction is :left }
 }
 
 pub fn App.undo(edit self) {
   @has_teeth_bared = false
   @refusal = none
-  if @history.pop() is some(earlier) { @game = earlier }
+  if @history.pop() is some(earlier) { @scene = earlier }
 }
+
+pub fn App.beat(edit self) { @scene.beat() }

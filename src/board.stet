@@ -1,8 +1,8 @@
 // Draws the net, and the mouse on it.
 import extra/tui { Frame, Style }
-import ./net { Knot, Net, Thickness }
+import ./net { Cord, Knot, Net, Thickness }
 import ./paint
-import ./pieces { Piece }
+import ./scene { Flight, Scene }
 
 // The distances between knots on the screen.
 const across = 9
@@ -22,9 +22,9 @@ fn strand(thickness: Thickness) -> Strand {
 }
 
 // Where on the screen the net's top left corner is.
-pub data Origin { x: Int, y: Int }
+data Origin { x: Int, y: Int }
 
-pub fn Origin.centering(net: Net) -> Origin {
+fn Origin.centering(net: Net) -> Origin {
   var last_column = 0, last_row = 0
   for knot in net.knots {
     last_column = max(last_column, Int(knot.column))
@@ -34,44 +34,74 @@ pub fn Origin.centering(net: Net) -> Origin {
   Origin { x: (paint.columns - last_column * across) / 2, y: middle_row - last_row * down / 2 }
 }
 
-pub fn Origin.place(self, knot: Knot) -> (Int, Int) {
+fn Origin.place(self, knot: Knot) -> (Int, Int) {
   (@x + Int(knot.column) * across, @y + Int(knot.row) * down)
 }
 
-// Draws the pieces that haven't lifted. Cords that the mouse can't reach are faint.
-pub fn draw_grounded(edit frame: Frame, origin: Origin, net: Net, survey: [Piece]) {
-  draw_part(
-    edit frame,
-    origin,
-    net,
-    is_shown: knot => not survey[knot].lifts(),
-    is_faint: knot => not survey[knot].has_mouse,
-  )
+pub fn draw(edit frame: Frame, scene: Scene, has_teeth_bared: Bool) {
+  origin = Origin.centering(scene.game.net)
+  draw_grounded(edit frame, origin, scene, has_teeth_bared)
+  for flight in scene.flights { draw_flight(edit frame, origin, flight, scene.faces_left) }
 }
 
-fn draw_part(
-  edit frame: Frame,
-  origin: Origin,
-  net: Net,
-  is_shown: fn(Size) -> Bool,
-  is_faint: fn(Size) -> Bool,
-) {
+// Cords that the mouse can't reach are faint. Now and then, each dove struggles.
+fn draw_grounded(edit frame: Frame, origin: Origin, scene: Scene, has_teeth_bared: Bool) {
+  game = scene.game
+  survey = game.survey()
+  draw_part(edit frame, origin, game.net, knot => {
+    if survey[knot].lifts() { return none }
+    Look {
+      is_faint: not survey[knot].has_mouse,
+      has_wings_down: (scene.beats + knot * 17) % 60 >= 58,
+    }
+  })
+
+  if scene.gnawed is some(cord) {
+    draw_crumbs(edit frame, origin, game.net, game.net.cords[cord], scene.beats)
+  }
+
+  if not survey[game.mouse].lifts() {
+    style = if has_teeth_bared { paint.fierce_mouse } else { paint.mouse }
+    draw_mouse(edit frame, origin, game.net.knots[game.mouse], scene.faces_left, style)
+  }
+}
+
+fn draw_flight(edit frame: Frame, ground: Origin, flight: Flight, faces_left: Bool) {
+  game = flight.game
+  origin = Origin { ..ground, y: ground.y - flight.height() }
+  look = Look { is_faint: false, has_wings_down: flight.age / 2 % 2 == 1 }
+  draw_part(edit frame, origin, game.net, knot => if flight.is_aboard[knot] { look } else { none })
+  if flight.is_aboard[game.mouse] {
+    draw_mouse(edit frame, origin, game.net.knots[game.mouse], faces_left, paint.mouse)
+  }
+}
+
+data Look { is_faint: Bool, has_wings_down: Bool }
+
+// Draws each knot that has a look, and its cords.
+fn draw_part(edit frame: Frame, origin: Origin, net: Net, look_of: fn(Size) -> Look?) {
   for cord in net.cords {
     (from, to) = (origin.place(net.knots[cord.from]), origin.place(net.knots[cord.to]))
     if cord.is_cut {
-      if is_shown(cord.from) { draw_frayed_end(edit frame, from, toward: to) }
-      if is_shown(cord.to) { draw_frayed_end(edit frame, to, toward: from) }
-    } else if is_shown(cord.from) {
-      draw_cord(edit frame, from, to, cord.thickness, is_faint(cord.from))
+      if look_of(cord.from) is not none { draw_frayed_end(edit frame, from, toward: to) }
+      if look_of(cord.to) is not none { draw_frayed_end(edit frame, to, toward: from) }
+    } else if look_of(cord.from) is some(look) {
+      draw_cord(edit frame, from, to, cord.thickness, look.is_faint)
     }
   }
 
   for at, knot in net.knots {
-    if not is_shown(at) { continue }
+    look = look_of(at) else continue
     (x, y) = origin.place(knot)
-    frame.put(x, y, "•", if is_faint(at) { paint.faint } else { paint.twine })
-    draw_load(edit frame, x - 1, y, knot)
+    frame.put(x, y, "•", if look.is_faint { paint.faint } else { paint.twine })
+    draw_load(edit frame, x - 1, y, knot, look.has_wings_down)
   }
+}
+
+fn draw_crumbs(edit frame: Frame, origin: Origin, net: Net, cord: Cord, beats: Size) {
+  (from, to) = (origin.place(net.knots[cord.from]), origin.place(net.knots[cord.to]))
+  crumbs = ["`*,", ".+'", ",x`"][beats % 3]
+  frame.put((from.0 + to.0 + 1) / 2 - 1, (from.1 + to.1 + 1) / 2, crumbs, paint.notice)
 }
 
 fn draw_cord(
@@ -103,7 +133,7 @@ fn draw_frayed_end(edit frame: Frame, from: (Int, Int), toward: (Int, Int)) {
 }
 
 // Draws a knot's peg, dove and weight side by side, starting at this column.
-fn draw_load(edit frame: Frame, left: Int, y: Int, knot: Knot) {
+fn draw_load(edit frame: Frame, left: Int, y: Int, knot: Knot, has_wings_down: Bool) {
   var x = left
   if knot.is_pegged {
     frame.put(x, y, "[▼]", paint.peg)
@@ -111,7 +141,8 @@ fn draw_load(edit frame: Frame, left: Int, y: Int, knot: Knot) {
   }
 
   if knot.has_dove() {
-    frame.put(x, y, "\\{knot.strength}/", paint.dove)
+    dove = if has_wings_down { "/{knot.strength}\\" } else { "\\{knot.strength}/" }
+    frame.put(x, y, dove, paint.dove)
     x += 3
   }
 
@@ -119,10 +150,10 @@ fn draw_load(edit frame: Frame, left: Int, y: Int, knot: Knot) {
 }
 
 // The mouse covers her knot, so whatever is on it is drawn again just below her.
-pub fn draw_mouse(edit frame: Frame, origin: Origin, knot: Knot, faces_left: Bool) {
+fn draw_mouse(edit frame: Frame, origin: Origin, knot: Knot, faces_left: Bool, style: Style) {
   (x, y) = origin.place(knot)
-  frame.put(x - 2, y, if faces_left { "<:3)~" } else { "~(E:>" }, paint.mouse)
-  draw_load(edit frame, x + 1, y + 1, knot)
+  frame.put(x - 2, y, if faces_left { "<:3)~" } else { "~(E:>" }, style)
+  draw_load(edit frame, x + 1, y + 1, knot, has_wings_down: false)
 }
 
 pub fn draw_legend(edit frame: Frame, row: Int) {

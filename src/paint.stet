@@ -21,6 +21,7 @@ pub const dove = on_night(231, bold: true)
 pub const weight = on_night(110)
 pub const peg = on_night(203, bold: true)
 pub const mouse = Style { color: :numbered(16), background: :numbered(218), bold: true }
+pub const fierce_mouse = Style { ..mouse, background: :numbered(221) }
 
 pub fn blank(size: (Int, Int)) -> Frame {
   var frame = Frame.new(size)

@@ -2,9 +2,11 @@
 import extra/tui { Frame }
 import ./app { App }
 import ./board
-import ./game { Ending }
+import ./game { Ending, Game }
 import ./paint
 import ./pieces { Piece, mouse_weight }
+import ./puzzle { Puzzle }
+import ./scene { Scene }
 
 const title_row = 0
 const path_row = 1
@@ -21,11 +23,12 @@ const keys = "arrows run · Shift+arrow gnaws · u undo · r restart · n next �
 
 pub fn draw(edit stage: Frame, app: App) {
   stage.put(path_start, title_row, "Net {app.level.number}: {app.level.title}", paint.plain)
-  draw_fowler(edit stage, app.game.ticks_left, app.level.puzzle.start.ticks_left)
-  if app.game.ending() is some(ending) {
+  draw_flock(edit stage, app.scene.game)
+  draw_fowler(edit stage, app.scene, app.level.puzzle.start.ticks_left)
+  if app.scene.game.ending() is some(ending) {
     draw_ending(edit stage, app, ending)
   } else {
-    draw_scales(edit stage, app.game.survey()[app.game.mouse])
+    draw_scales(edit stage, app.scene.game.survey()[app.scene.game.mouse])
     draw_advice(edit stage, app)
   }
 
@@ -33,9 +36,20 @@ pub fn draw(edit stage: Frame, app: App) {
   paint.centered(edit stage, keys_row, keys, paint.faint)
 }
 
-fn draw_fowler(edit stage: Frame, ticks_left: Size, ticks_given: Size) {
+// Shows a bird for each dove that has flown, and a dot for each that hasn't.
+fn draw_flock(edit stage: Frame, game: Game) {
+  doves = game.net.knots.count(knot => knot.has_dove())
+  trapped = game.trapped_doves(game.survey()).size
+  left = paint.columns - 1 - 2 * doves
+  stage.put(left - 7, title_row, "freed", paint.faint)
+  stage.put(left, title_row, "· ".repeat(doves), paint.faint)
+  stage.put(left, title_row, "v ".repeat(doves - trapped), paint.dove)
+}
+
+fn draw_fowler(edit stage: Frame, scene: Scene, ticks_given: Size) {
+  ticks_left = scene.game.ticks_left
   style = if ticks_left * 5 <= ticks_given { paint.alarm } else { paint.notice }
-  ahead = ((path_end - path_start) * ticks_left).ceil_div(ticks_given)
+  ahead = ((path_end - path_start) * (ticks_left + scene.fowler_lag)).ceil_div(ticks_given)
   stage.put(path_end - ahead, path_row, "FOWLER►", style)
   stage.put(path_end - ahead + 7, path_row, "·".repeat(ahead), paint.faint)
   stage.put(path_end + 7, path_row, "# time {ticks_left}", style)
@@ -58,24 +72,18 @@ table announce(ending: Ending) -> Str {
   :caught      => "The fowler is back."
 }
 
+// Three for matching par, and two for using at most half of the time that's allowed over it.
+fn stars(puzzle: Puzzle, taken: Int) -> Str {
+  if taken <= puzzle.par { return "★★★" }
+  if 2 * taken <= puzzle.par + puzzle.start.ticks_left { "★★☆" } else { "★☆☆" }
+}
+
 fn draw_ending(edit stage: Frame, app: App, ending: Ending) {
   if ending is :cleared {
     puzzle = app.level.puzzle
-    taken = puzzle.start.ticks_left - app.game.ticks_left
-    verdict = if taken < puzzle.par {
-      "Under par! ★★★"
-    } else if taken == puzzle.par {
-      "Right on par. ★★"
-    } else {
-      "Par is {puzzle.par}. ★"
-    }
-
-    paint.centered(
-      edit stage,
-      scales_row,
-      "{announce(ending)} You took {taken}. {verdict}",
-      paint.cheer,
-    )
+    taken = puzzle.start.ticks_left - app.scene.game.ticks_left
+    verdict = "{stars(puzzle, taken)} You took {taken}, and par is {puzzle.par}."
+    paint.centered(edit stage, scales_row, "{announce(ending)} {verdict}", paint.cheer)
     paint.centered(edit stage, message_row, "Press Enter for the next net.", paint.plain)
   } else {
     paint.centered(edit stage, scales_row, announce(ending), paint.alarm)

@@ -2,14 +2,16 @@
 import extra/term_ui as ui
 import extra/tui { Event, Frame, Key }
 import ./app { App }
-import ./board { Origin }
+import ./board
 import ./net { Direction }
 import ./paint
+import ./scene
 import ./status
 
 // This runs again after every key or timer, so the state only changes inside a handler.
 pub fn show(edit app: App) {
   ui.intercept_keys(event => handle(edit app, event))
+  if ui.every("beat", scene.beat_time) { app.beat() }
   ui.canvas((edit frame) => draw(edit frame, app))
 }
 
@@ -62,18 +64,7 @@ fn draw(edit screen: Frame, app: App) {
   }
 
   var stage = paint.blank((paint.columns, paint.rows))
-  draw_game(edit stage, app)
-  screen.put_frame((screen.columns - paint.columns) / 2, (screen.rows - paint.rows) / 2, stage)
-}
-
-fn draw_game(edit stage: Frame, app: App) {
-  game = app.game
-  origin = Origin.centering(game.net)
-  survey = game.survey()
-  board.draw_grounded(edit stage, origin, game.net, survey)
-  if not survey[game.mouse].lifts() {
-    board.draw_mouse(edit stage, origin, game.net.knots[game.mouse], app.faces_left)
-  }
-
+  board.draw(edit stage, app.scene, app.has_teeth_bared)
   status.draw(edit stage, app)
+  screen.put_frame((screen.columns - paint.columns) / 2, (screen.rows - paint.rows) / 2, stage)
 }

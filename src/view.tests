@@ -2,13 +2,42 @@
 import ./catalog { Number }
 import ./game { Move }
 
-// Returns the text on the screen after these keys are typed at this net.
-fn screen_after(number: Number, keys: Str, size: (Int, Int) = (80, 24)) -> Text {
-  var app = App.new(number), session = ui.Session.new(size)
-  session.send_keys(keys)
-  frame = session.render((edit provider) => with ui.View = edit provider { show(edit app) })
+type Player { app: App, session: ui.Session }
+
+fn Player.new(number: Number, size: (Int, Int) = (80, 24)) -> Player {
+  Player { app: App.new(number), session: ui.Session.new(size) }
+}
+
+// Types these keys, and returns the text on the screen.
+fn Player.press(edit self, keys: Str) -> Text {
+  @session.send_keys(keys)
+  frame = @session.render((edit provider) => with ui.View = edit provider { show(edit @app) })
   frame.text()
 }
+
+fn Player.wait(edit self, beats: Int) -> Text {
+  for _ in 0..beats {
+    @session.advance(scene.beat_time)
+    _ = @press("")
+  }
+
+  @press("")
+}
+
+// Returns the screen just after these keys are typed at this net.
+fn screen_after(number: Number, keys: Str, size: (Int, Int) = (80, 24)) -> Text {
+  var player = Player.new(number, size)
+  player.press(keys)
+}
+
+// Returns it once the animations have ended.
+fn settled_screen(number: Number, keys: Str) -> Text {
+  var player = Player.new(number)
+  _ = player.press(keys)
+  player.wait(30)
+}
+
+fn row_of(screen: Str, text: Str) -> Int? { screen.lines().find_where(line => line.contains(text)) }
 
 test "the net is drawn with its doves, weights, pegs and cords" {
   expect screen_after(2, "").contains(`•┄┄┄┄┄┄┄\3/══════(2)┄┄┄┄┄┄(3)`)
@@ -24,7 +53,7 @@ test "a terminal that's too small says so" {
 }
 
 test "Shift or Space makes a direction gnaw" {
-  screen = screen_after(2, each("\x1b[1;2C", "D", "L", " \x1b[C", " d"))
+  screen = settled_screen(2, each("\x1b[1;2C", "D", "L", " \x1b[C", " d"))
   expect screen.contains("~(E:>     ~•") and screen.contains("time 14")
 }
 
@@ -44,9 +73,31 @@ test "the sums for the mouse's piece are shown" {
   expect screen_after(2, "").contains("Your piece: 2 pegs · strength 3 · weight 5 + 1 for you")
 }
 
-test "a piece that lifts leaves the screen" {
-  screen = screen_after(1, "ddD")
-  expect screen.contains("Every dove is free") and not screen.contains(`\1/`)
+test "a piece that lifts flaps up and off the screen, and its dove is counted" {
+  var player = Player.new(1)
+  expect player.press("dd").lines()[0].ends_with("freed  ·")
+  expect row_of(player.press("D"), `\1/`) == 10
+  expect row_of(player.wait(6), `/1\`) == 8
+  screen = player.wait(20)
+  expect screen.contains("Every dove is free")
+    and not screen.contains(`\1/`)
+    and not screen.contains(`/1\`)
+  expect screen.lines()[0].ends_with("freed  v") and row_of(screen, "~(E:>") == 10
+}
+
+test "the mouse flies off too if she's aboard" {
+  expect screen_after(1, "dddA").contains("<:3)~")
+  expect not settled_screen(1, "dddA").contains("<:3)~")
+}
+
+test "time doesn't pass while the player thinks" {
+  expect settled_screen(2, "").contains("time 18")
+}
+
+test "a win earns more stars the nearer it is to par" {
+  expect screen_after(1, "ddD").contains("★★★ You took 4, and par is 4.")
+  expect screen_after(1, "dddA").contains("★★☆ You took 5, and par is 4.")
+  expect screen_after(1, "D").contains("★☆☆ You took 7, and par is 4.")
 }
 
 test "each lesson's trap loses, and says why" {
@@ -60,7 +111,7 @@ test "each lesson's trap loses, and says why" {
 }
 
 test "u takes back a move, even one that lost, and r takes back all of them" {
-  expect screen_after(4, "dDu") == screen_after(4, "d")
+  expect settled_screen(4, "dDu") == settled_screen(4, "d")
   expect screen_after(4, each("u", "dDuuu", "dDr", "dD\r")) == screen_after(4, "")
 }
 
