@@ -4,8 +4,17 @@ import ./game { Move, Refusal }
 import ./net { Direction }
 import ./scene { Scene }
 
+// The net's solution being played out, with this many of its moves made so far.
+pub data Replay { scene: Scene, moves_made: Size = 0 }
+
+const beats_per_replayed_move = 6
+
+// The player's own attempt waits, unchanged, while anything else is shown.
+pub type Mode = playing | watching(Replay)
+
 pub type App {
   pub readonly level: Level,
+  pub readonly mode: Mode = :playing,
   pub readonly scene: Scene,
   // The scene as it was before each move.
   pub readonly history: List<Scene> = [],
@@ -61,4 +70,25 @@ pub fn App.undo(edit self) {
   if @history.pop() is some(earlier) { @scene = earlier }
 }
 
-pub fn App.beat(edit self) { @scene.beat() }
+pub fn App.watch_solution(edit self) {
+  @mode = :watching(Replay { scene: Scene.new(@level.puzzle.start) })
+}
+
+pub fn App.resume(edit self) { @mode = :playing }
+
+pub fn App.shown_scene(self) -> read Scene {
+  if @mode is :watching(replay) { replay.scene } else { @scene }
+}
+
+pub fn App.beat(edit self) {
+  @scene.beat()
+  if edit @mode is :watching(replay) { replay.beat(@level.puzzle.solution) }
+}
+
+fn Replay.beat(edit self, solution: [Move]) {
+  @scene.beat()
+  if @scene.beats % beats_per_replayed_move == 0 and solution.get(@moves_made) is some(move) {
+    @scene.play(move) catch _ { panic("a puzzle's solution can be played") }
+    @moves_made += 1
+  }
+}

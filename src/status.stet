@@ -23,12 +23,26 @@ const keys = "arrows run · Shift+arrow gnaws · u undo · r restart · n next �
 
 pub fn draw(edit stage: Frame, app: App) {
   stage.put(path_start, title_row, "Net {app.level.number}: {app.level.title}", paint.plain)
-  draw_flock(edit stage, app.scene.game)
-  draw_fowler(edit stage, app.scene, app.level.puzzle.start.ticks_left)
-  if app.scene.game.ending() is some(ending) {
+  scene = app.shown_scene()
+  draw_flock(edit stage, scene.game)
+  draw_fowler(edit stage, scene, app.level.puzzle.start.ticks_left)
+  if app.mode is :watching(_) {
+    paint.centered(
+      edit stage,
+      scales_row,
+      "Here's one way, in {app.level.puzzle.par}.",
+      paint.notice,
+    )
+    paint.centered(
+      edit stage,
+      message_row,
+      "Press any key to go back to your own try.",
+      paint.plain,
+    )
+  } else if scene.game.ending() is some(ending) {
     draw_ending(edit stage, app, ending)
   } else {
-    draw_scales(edit stage, app.scene.game.survey()[app.scene.game.mouse])
+    draw_scales(edit stage, scene.game.survey()[scene.game.mouse])
     draw_advice(edit stage, app)
   }
 
@@ -90,7 +104,7 @@ fn draw_ending(edit stage: Frame, app: App, ending: Ending) {
     paint.centered(
       edit stage,
       message_row,
-      "Press u to take back a move, or Enter to start again.",
+      "Press u to take back a move, Enter to start again, or v to see it done.",
       paint.plain,
     )
   }

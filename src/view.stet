@@ -23,7 +23,7 @@ table direction_of(key: Key) -> Direction? {
   else                               => none
 }
 
-// Returns false for an event that the game has no use for, such as Ctrl-C.
+// Returns false for anything but a plain or shifted key, so that Ctrl-C and Ctrl-Z work as usual.
 fn handle(edit app: App, event: Event) -> Bool {
   (key, is_shifted) = match event {
     :key(:char(letter), :plain) => (Key.char(letter.lower_ascii()), letter is 'A'..='Z')
@@ -32,11 +32,18 @@ fn handle(edit app: App, event: Event) -> Bool {
     else => return false
   }
 
-  if direction_of(key) is some(direction) {
-    app.steer(direction, is_shifted)
-    return true
+  if key == :char('q') {
+    ui.quit()
+  } else if app.mode is :playing {
+    play(edit app, key, is_shifted)
+  } else {
+    app.resume()
   }
 
+  true
+}
+
+fn play(edit app: App, key: Key, is_shifted: Bool) {
   match key {
     :char(' ') => app.toggle_teeth()
     :char('u') | :backspace => app.undo()
@@ -44,11 +51,9 @@ fn handle(edit app: App, event: Event) -> Bool {
     :char('n') => app.skip(1)
     :char('p') => app.skip(-1)
     :enter => app.carry_on()
-    :char('q') => ui.quit()
-    else => return false
+    :char('v') => app.watch_solution()
+    else => if direction_of(key) is some(direction) { app.steer(direction, is_shifted) }
   }
-
-  true
 }
 
 fn draw(edit screen: Frame, app: App) {
@@ -64,7 +69,7 @@ fn draw(edit screen: Frame, app: App) {
   }
 
   var stage = paint.blank((paint.columns, paint.rows))
-  board.draw(edit stage, app.scene, app.has_teeth_bared)
+  board.draw(edit stage, app.shown_scene(), app.has_teeth_bared and app.mode is :playing)
   status.draw(edit stage, app)
   screen.put_frame((screen.columns - paint.columns) / 2, (screen.rows - paint.rows) / 2, stage)
 }

@@ -147,3 +147,13 @@ test "every peg, dove and weight of the largest net is on the screen" {
 test "there's no net after the last" {
   expect screen_after(Int.max_value(), "n").contains("Net 9223372036854775807")
 }
+
+test "v plays out the solution, and any key goes back to the player's own try" {
+  var player = Player.new(2)
+  expect player.press("dv").contains("time 18")
+  shown = player.wait(80)
+  expect shown.lines()[0].ends_with("freed  v") and shown.contains("time 7")
+  expect not shown.contains("★")
+  back = player.press("d")
+  expect back.contains("time 17") and back.contains("[▼]━━━━━~(E:>")
+}
