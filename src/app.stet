@@ -10,7 +10,7 @@ pub data Replay { scene: Scene, moves_made: Size = 0 }
 const beats_per_replayed_move = 6
 
 // The player's own attempt waits, unchanged, while anything else is shown.
-pub type Mode = playing | watching(Replay)
+pub type Mode = playing | reading_help | watching(Replay)
 
 pub type App {
   pub readonly level: Level,
@@ -73,6 +73,8 @@ pub fn App.undo(edit self) {
 pub fn App.watch_solution(edit self) {
   @mode = :watching(Replay { scene: Scene.new(@level.puzzle.start) })
 }
+
+pub fn App.open_help(edit self) { @mode = :reading_help }
 
 pub fn App.resume(edit self) { @mode = :playing }
 

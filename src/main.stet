@@ -12,7 +12,7 @@ import ./view
 
 // Gnaw a fowler's net into pieces that the trapped doves can lift.
 data Options {
-  net: catalog.Number = 1,  // start at this net
+  net: catalog.Number?,  // skip the opening page, and start at this net
 }
 
 Options is cli.Cli { net as "--net NUMBER" }
@@ -37,7 +37,8 @@ fn run_on_screen(edit app: App) -> ui.Ending {
 
 fn main() -> u8 {
   options = cli.read<Options>("mouse-net") catch e { return cli.report(e) }
-  var app = App.new(options.net)
+  var app = App.new(options.net else 1)
+  if options.net is none { app.open_help() }
   ending = run_on_screen(edit app) catch e {
     return io.report(1, "mouse-net: can't use the terminal: {e}")
   }

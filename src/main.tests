@@ -16,7 +16,7 @@ test "q quits, and the terminal is put back" {
   Stdin.after(1s, "d")
   Stdin.after(2s, "q")
   expect main() == 0 and Terminal.mode is :normal
-  expect Stdout.out.contains("~(E:>")
+  expect Stdout.out.contains("Press any key to play.") and Stdout.out.contains("The First Thread")
 }
 
 test "Ctrl-C isn't a success" {

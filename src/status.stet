@@ -19,7 +19,7 @@ const keys_row = 23
 const path_start = 2
 const path_end = 62
 
-const keys = "arrows run · Shift+arrow gnaws · u undo · r restart · n next · p back · q quit"
+const keys = "arrows run · Shift or Space+arrow gnaws · u undo · r restart · ? help · q quit"
 
 pub fn draw(edit stage: Frame, app: App) {
   stage.put(path_start, title_row, "Net {app.level.number}: {app.level.title}", paint.plain)

@@ -3,6 +3,7 @@ import extra/term_ui as ui
 import extra/tui { Event, Frame, Key }
 import ./app { App }
 import ./board
+import ./help
 import ./net { Direction }
 import ./paint
 import ./scene
@@ -51,6 +52,7 @@ fn play(edit app: App, key: Key, is_shifted: Bool) {
     :char('n') => app.skip(1)
     :char('p') => app.skip(-1)
     :enter => app.carry_on()
+    :char('?') => app.open_help()
     :char('v') => app.watch_solution()
     else => if direction_of(key) is some(direction) { app.steer(direction, is_shifted) }
   }
@@ -69,7 +71,12 @@ fn draw(edit screen: Frame, app: App) {
   }
 
   var stage = paint.blank((paint.columns, paint.rows))
-  board.draw(edit stage, app.shown_scene(), app.has_teeth_bared and app.mode is :playing)
-  status.draw(edit stage, app)
+  if app.mode is :reading_help {
+    help.draw(edit stage)
+  } else {
+    board.draw(edit stage, app.shown_scene(), app.has_teeth_bared and app.mode is :playing)
+    status.draw(edit stage, app)
+  }
+
   screen.put_frame((screen.columns - paint.columns) / 2, (screen.rows - paint.rows) / 2, stage)
 }

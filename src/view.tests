@@ -157,3 +157,17 @@ test "v plays out the solution, and any key goes back to the player's own try" {
   back = player.press("d")
   expect back.contains("time 17") and back.contains("[▼]━━━━━~(E:>")
 }
+
+test "? shows the rules and keys, and the key that closes them does nothing else" {
+  expect screen_after(2, "d?").contains("see it done")
+  expect screen_after(2, "d?r") == screen_after(2, "d")
+}
+
+test "no keys crash the game or leave it without a screen" (number: u8, choices: List<u8>) {
+  keys = "wasdWASDwasdWASD urnpv?\r"
+  var player = Player.new(number % 12 + 1)
+  for choice in choices.first_items(60) {
+    _ = player.press("{Char(keys[choice % keys.size])}")
+    expect player.wait(choice % 3).contains("quit")
+  }
+}

@@ -29,7 +29,9 @@ fn main() {
   :started(child) = exec.start(program, options) else panic("it didn't start")
   terminal = Exec.stream(child, :input) else panic("it has no terminal")
   var screen = tui.Pane.new(80, 24, 0)
-  wait_for(terminal, edit screen, "~(E:>")
+  wait_for(terminal, edit screen, "Press any key to play.")
+  terminal.add("\r".bytes)
+  wait_for(terminal, edit screen, "Net 1:")
   terminal.add("ddD".bytes)
   wait_for(terminal, edit screen, "Every dove is free!")
   terminal.add("q".bytes)
