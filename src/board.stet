@@ -1,5 +1,6 @@
 // Draws the net, and the mouse on it.
 import extra/tui { Frame, Style }
+import ./game { Game }
 import ./net { Cord, Knot, Net, Thickness }
 import ./paint
 import ./scene { Flight, Scene }
@@ -48,7 +49,7 @@ pub fn draw(edit frame: Frame, scene: Scene, has_teeth_bared: Bool) {
 fn draw_grounded(edit frame: Frame, origin: Origin, scene: Scene, has_teeth_bared: Bool) {
   game = scene.game
   survey = game.survey()
-  draw_part(edit frame, origin, game.net, knot => {
+  draw_part(edit frame, origin, game, knot => {
     if survey[knot].lifts() { return none }
     Look {
       is_faint: not survey[knot].has_mouse,
@@ -70,7 +71,7 @@ fn draw_flight(edit frame: Frame, ground: Origin, flight: Flight, faces_left: Bo
   game = flight.game
   origin = Origin { ..ground, y: ground.y - flight.height() }
   look = Look { is_faint: false, has_wings_down: flight.age / 2 % 2 == 1 }
-  draw_part(edit frame, origin, game.net, knot => if flight.is_aboard[knot] { look } else { none })
+  draw_part(edit frame, origin, game, knot => if flight.is_aboard[knot] { look } else { none })
   if flight.is_aboard[game.mouse] {
     draw_mouse(edit frame, origin, game.net.knots[game.mouse], faces_left, paint.mouse)
   }
@@ -79,7 +80,8 @@ fn draw_flight(edit frame: Frame, ground: Origin, flight: Flight, faces_left: Bo
 data Look { is_faint: Bool, has_wings_down: Bool }
 
 // Draws each knot that has a look, and its cords.
-fn draw_part(edit frame: Frame, origin: Origin, net: Net, look_of: fn(Size) -> Look?) {
+fn draw_part(edit frame: Frame, origin: Origin, game: Game, look_of: fn(Size) -> Look?) {
+  net = game.net
   for cord in net.cords {
     (from, to) = (origin.place(net.knots[cord.from]), origin.place(net.knots[cord.to]))
     if cord.is_cut {
@@ -94,7 +96,7 @@ fn draw_part(edit frame: Frame, origin: Origin, net: Net, look_of: fn(Size) -> L
     look = look_of(at) else continue
     (x, y) = origin.place(knot)
     frame.put(x, y, "•", if look.is_faint { paint.faint } else { paint.twine })
-    draw_load(edit frame, x - 1, y, knot, look.has_wings_down)
+    if at != game.mouse { draw_load(edit frame, x - 1, y, knot, look.has_wings_down) }
   }
 }
 
@@ -149,7 +151,7 @@ fn draw_load(edit frame: Frame, left: Int, y: Int, knot: Knot, has_wings_down: B
   if knot.weight > 0 { frame.put(x, y, "({knot.weight})", paint.weight) }
 }
 
-// The mouse covers her knot, so whatever is on it is drawn again just below her.
+// The mouse covers her knot, so whatever is on it is drawn just below her.
 fn draw_mouse(edit frame: Frame, origin: Origin, knot: Knot, faces_left: Bool, style: Style) {
   (x, y) = origin.place(knot)
   frame.put(x - 2, y, if faces_left { "<:3)~" } else { "~(E:>" }, style)

@@ -171,3 +171,8 @@ test "no keys crash the game or leave it without a screen" (number: u8, choices:
     expect player.wait(choice % 3).contains("quit")
   }
 }
+
+test "what the mouse stands on is drawn below her, and nowhere else" {
+  screen = screen_after(5, "sd")
+  expect screen.contains("•┄┄┄┄┄┄~(E:>┄┄┄┄┄┄•") and screen.contains(`┆\1/(3)`)
+}
