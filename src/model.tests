@@ -1,6 +1,5 @@
 // A slow, plain version of the game, written from the spec. It flies pieces away one move at a
 // time and remembers that, where the real game works it out afresh. It never ends a game early.
-import arrays
 import random
 import ./game { Game, Move }
 import ./net { Cord, Digit, Direction, Knot, Net, Thickness }
@@ -91,7 +90,7 @@ fn Model.can_be_cleared(self) -> Bool {
 }
 
 // Builds the same net of three knots by two for the game and for the model.
-fn build(spots: [Spot; 6], strands: [Thickness?; 7], ticks: u8) -> (Game, Model) {
+fn build(spots: [Spot; 6], strands: [Thickness?], ticks: u8) -> (Game, Model) {
   var model = Model { spots: Map(), cords: Map(), mouse: (0, 0), ticks }
   var knots = List<Knot>(), cords = List<Cord>()
   for at, spot in spots {
@@ -119,7 +118,7 @@ fn build(spots: [Spot; 6], strands: [Thickness?; 7], ticks: u8) -> (Game, Model)
   (Game.new(Net.new(knots, cords), 0, ticks), model)
 }
 
-fn expect_agreement(spots: [Spot; 6], strands: [Thickness?; 7], ticks: u8, moves: [Move]) {
+fn expect_agreement(spots: [Spot; 6], strands: [Thickness?], ticks: u8, moves: [Move]) {
   var (real, model) = build(spots, strands, ticks)
   for move in moves {
     if real.ending() is not none { break }
@@ -162,5 +161,5 @@ test "the same holds on a whole net with a peg" (
     direction: Direction.all[rng.below(4)],
   })
 
-  expect_agreement(pegged, arrays.map(strands, thickness => some(thickness)), 40, moves)
+  expect_agreement(pegged, strands.map(thickness => some(thickness)), 40, moves)
 }
