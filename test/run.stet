@@ -1,6 +1,5 @@
 // Types into the built program, PROGRAM, on a terminal of its own, and checks what it draws.
-//
-// Keep this to starting, a key or two and quitting. Test whole screens with a ui.Session.
+// Whole screens are tested in src/view.tests.
 import exec
 import net
 import settings
@@ -25,7 +24,6 @@ fn main() {
     input_permit: exec.any_input(),
   }
 
-  // To pass arguments, write "{program} ARG" in place of `program`.
   :started(child) = exec.start(program, options) else panic("it didn't start")
   terminal = Exec.stream(child, :input) else panic("it has no terminal")
   var screen = tui.Pane.new(80, 24, 0)
@@ -34,6 +32,13 @@ fn main() {
   wait_for(terminal, edit screen, "Net 1:")
   terminal.add("ddD".bytes)
   wait_for(terminal, edit screen, "Every dove is free!")
+
+  // Each of these nets is woven, solved and checked before it's shown.
+  for number in 2..=200 {
+    terminal.add("n".bytes)
+    wait_for(terminal, edit screen, "Net {number}:")
+  }
+
   terminal.add("q".bytes)
 
   // Read to the end, since it can't end while the terminal's buffer is full.
