@@ -17,3 +17,17 @@
 4. A thicker cord takes longer to gnaw, and a move that's refused costs nothing.
 5. I win exactly when every dove has flown, and a dove that has flown never comes back down.
 6. I'm never told that I've lost while the net could still be cleared.
+
+## Other rules
+- The mouse stays on her own knot while she gnaws, and a gnaw goes right through the cord.
+- A gnaw that needs more time than is left is refused. Freeing the last dove on the last tick wins.
+- A game is lost at once if she's carried off, loses her way to a trapped dove, has no cord left at
+  her knot, or leaves doves that together can't carry the weights on their own knots. Other hopeless
+  games go on until the time runs out.
+- Par is the time of the program's own solution, which isn't always the quickest. The time given is
+  60% over par in the lessons, and falls from 45% over at net 7 to 16% over from net 23 on.
+- A win earns three stars at or under par, two if it uses at most half of the time allowed over
+  par, and otherwise one.
+- Undo gives the time back, and works after a loss. Watching the solution leaves the player's own try
+  as it was.
+- Any net can be played without clearing those before it.
