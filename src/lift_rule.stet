@@ -78,7 +78,6 @@ proof fn other_pieces_are_untouched(before: [Cord], after: [Cord], mouse: Int, k
   if before.last() is some(last) {
     rest = before.size - 1
     joined_knots_agree(before[..rest])
-    joined_knots_agree(after[..rest])
     other_pieces_are_untouched(before[..rest], after[..rest], mouse, knot)
     if not is_joined(before[..rest], last.from, mouse) {
       other_pieces_are_untouched(before[..rest], after[..rest], mouse, last.from)

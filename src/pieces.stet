@@ -41,6 +41,8 @@ fn label_knots(count: Size, cords: [Cord]) -> List<Size> {
   var labels: List<Size> = List.filled_by(count, knot => knot)
   for at, cord in cords {
     invariant labels.size == count
+
+    // The labels are right for the cords so far.
     invariant every a in 0..count {
       every b in 0..count { (labels[a] == labels[b]) == is_joined(cords[..at], a, b) }
     }
@@ -67,6 +69,8 @@ fn add_up(net: Net, labels: [Size], mouse: Size, knot: Size) -> Piece {
   for at, member in net.knots {
     invariant pegs == piece_total(net, knot, at, each => if each.is_pegged { 1 } else { 0 })
     invariant strength == piece_total(net, knot, at, each => each.strength)
+
+    // The mouse's weight is added after the loop.
     invariant weight == piece_total(net, knot, at, each => each.weight)
 
     if labels[at] == label {
