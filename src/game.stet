@@ -32,6 +32,7 @@ pub fn Game.new(take net: Net, mouse: Size, ticks: Size) -> Game {
 pub fn Game.survey(self) -> List<Piece> {
   claim result.size == @net.knots.size
   claim every knot, piece in result { piece.lifts() == should_lift(@net, @mouse, knot) }
+  claim every knot, piece in result { piece.describes(@net, @mouse, knot) }
 
   pieces.survey(@net, @mouse)
 }

@@ -32,13 +32,22 @@ pub spec fn piece_total(net: Net, knot: Int, end: Int, amount: fn(Knot) -> Int) 
     .sum(at => if is_joined(net.cords, knot, at) { amount(net.knots[at]) } else { 0 })
 }
 
+pub spec fn piece_pegs(net: Net, knot: Int) -> Int {
+  piece_total(net, knot, net.knots.size, each => if each.is_pegged { 1 } else { 0 })
+}
+
+pub spec fn piece_strength(net: Net, knot: Int) -> Int {
+  piece_total(net, knot, net.knots.size, each => each.strength)
+}
+
+pub spec fn piece_weight(net: Net, mouse: Int, knot: Int) -> Int {
+  rider = if is_joined(net.cords, knot, mouse) { 1 } else { 0 }
+  piece_total(net, knot, net.knots.size, each => each.weight) + rider
+}
+
 // The rule in the spec's words, for the piece that this knot is in.
 pub spec fn should_lift(net: Net, mouse: Int, knot: Int) -> Bool {
-  end = net.knots.size
-  rider = if is_joined(net.cords, knot, mouse) { 1 } else { 0 }
-  piece_total(net, knot, end, each => if each.is_pegged { 1 } else { 0 }) == 0
-    and piece_total(net, knot, end, each => each.strength)
-      >= piece_total(net, knot, end, each => each.weight) + rider
+  piece_pegs(net, knot) == 0 and piece_strength(net, knot) >= piece_weight(net, mouse, knot)
 }
 
 // Being joined is an equivalence.
@@ -57,6 +66,22 @@ proof fn joined_knots_agree(cords: [Cord]) {
   }
 
   if not cords.is_empty() { joined_knots_agree(cords[..cords.size - 1]) }
+}
+
+pub proof fn joined_knots_share_a_piece(cords: [Cord], a: Int, b: Int) {
+  require is_joined(cords, a, b)
+  claim every other: Int { is_joined(cords, a, other) == is_joined(cords, b, other) }
+  claim every other: Int { is_joined(cords, other, a) == is_joined(cords, other, b) }
+
+  joined_knots_agree(cords)
+}
+
+// The rule gives one answer for all of a piece.
+pub proof fn joined_knots_lift_together(net: Net, mouse: Int, a: Int, b: Int) {
+  require is_joined(net.cords, a, b)
+  claim should_lift(net, mouse, a) == should_lift(net, mouse, b)
+
+  joined_knots_share_a_piece(net.cords, a, b)
 }
 
 // Two lists of cords differ only in whether those that touch the mouse's knot are cut.
@@ -95,9 +120,8 @@ pub proof fn flown_piece_survives_cut(before: Net, after: Net, mouse: Int, knot:
   require not should_lift(before, mouse, mouse)
   claim if should_lift(before, mouse, knot) { should_lift(after, mouse, knot) }
 
-  joined_knots_agree(before.cords)
   if is_joined(before.cords, knot, mouse) {
-    prove should_lift(before, mouse, knot) == should_lift(before, mouse, mouse)
+    joined_knots_lift_together(before, mouse, knot, mouse)
   } else {
     other_pieces_are_untouched(before.cords, after.cords, mouse, knot)
   }

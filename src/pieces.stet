@@ -2,7 +2,7 @@
 //
 // Nothing records that a piece has flown. That follows from the cuts and from where the mouse is,
 // so it can't lag behind them.
-import ./lift_rule { is_joined, piece_total, should_lift }
+import ./lift_rule { is_joined, piece_pegs, piece_strength, piece_total, piece_weight, should_lift }
 import ./net { Cord, Net }
 
 pub const mouse_weight = 1
@@ -19,12 +19,20 @@ pub data Piece {
 
 pub fn Piece.lifts(self) -> Bool { @pegs == 0 and @strength >= @weight }
 
+// Whether these are the true sums for the piece that this knot is in. The player is shown them.
+pub spec fn Piece.describes(self, net: Net, mouse: Int, knot: Int) -> Bool {
+  @pegs == piece_pegs(net, knot)
+    and @strength == piece_strength(net, knot)
+    and @weight == piece_weight(net, mouse, knot)
+    and @has_mouse == is_joined(net.cords, knot, mouse)
+}
+
 // Returns the piece that each knot is in, when the mouse is at this knot.
 pub fn survey(net: Net, mouse: Size) -> List<Piece> {
   require mouse < net.knots.size
   claim result.size == net.knots.size
   claim every knot, piece in result { piece.lifts() == should_lift(net, mouse, knot) }
-  claim every knot, piece in result { piece.has_mouse == is_joined(net.cords, knot, mouse) }
+  claim every knot, piece in result { piece.describes(net, mouse, knot) }
 
   labels = label_knots(net.knots.size, net.cords)
   List.filled_by(labels.size, knot => add_up(net, labels, mouse, knot))
@@ -62,7 +70,7 @@ fn add_up(net: Net, labels: [Size], mouse: Size, knot: Size) -> Piece {
   }
 
   claim result.lifts() == should_lift(net, mouse, knot)
-  claim result.has_mouse == is_joined(net.cords, knot, mouse)
+  claim result.describes(net, mouse, knot)
 
   label = labels[knot]
   var pegs = 0, strength = 0, weight = 0
