@@ -1,5 +1,6 @@
 // The rules of one attempt at one net. This module knows nothing about the screen.
 import ./lift_rule { is_joined, should_lift }
+import ./move_rule { is_allowed, is_move }
 import ./net { Cord, Direction, Net }
 import ./pieces { Piece }
 
@@ -83,6 +84,18 @@ spec fn is_gnawed(before: Game, after: Game, at: Int) -> Bool {
 pub fn Game.play(edit self, move: Move) {
   claim if fails { identical(self, old self) }
   claim @net.knots == old @net.knots
+
+  // While the game goes on, every move that the rules allow is made, just as it was asked for.
+  spec was_over = (old self).ending() is not none
+  claim succeeds
+    == (not was_over and any at in 0..@net.cords.size { is_allowed(old self, move, at) })
+  claim if succeeds { is_move(old self, move, self) }
+
+  // A refusal gives the true reason.
+  claim (fails :is_over) == was_over
+  claim (fails :no_cord)
+    == (not was_over
+      and every at in 0..@net.cords.size { not (old @net).leads(at, old @mouse, move.direction) })
 
   // What has flown never comes back down.
   claim every knot in 0..@net.knots.size {
