@@ -1,5 +1,9 @@
 // The rules of one attempt at one net. This module knows nothing about the screen.
 import ./lift_rule { is_joined, should_lift }
+import ./loss_rule {
+  can_be_cleared, has_cord_at_mouse, is_aloft, is_trapped, reaches_every_trapped_dove,
+  trapped_surplus,
+}
 import ./move_rule { is_allowed, is_move }
 import ./net { Cord, Direction, Net }
 import ./pieces { Piece }
@@ -47,6 +51,8 @@ pub fn Game.trapped_doves(self, survey: [Piece]) -> List<Size> {
   require survey.size == @net.knots.size
   claim result.is_empty()
     == every at, knot in @net.knots { knot.strength == 0 or survey[at].lifts() }
+  claim result == range_list(0, survey.size)
+    .filter(at => @net.knots[at].strength > 0 and not survey[at].lifts())
 
   var trapped = List<Size>()
   for at, knot in @net.knots {
@@ -56,13 +62,30 @@ pub fn Game.trapped_doves(self, survey: [Piece]) -> List<Size> {
   trapped
 }
 
+// The endings as NOTES.md gives them. Where several apply, the player is told the first.
+spec fn Game.due_ending(self) -> Ending? {
+  if @has_freed_every_dove() { return :cleared }
+  if is_aloft(self) { return :carried_off }
+  if not reaches_every_trapped_dove(self) { return :cut_off }
+  if trapped_surplus(self) < 0 { return :too_weak }
+  if not has_cord_at_mouse(self) { return :marooned }
+  if @ticks_left == 0 { :caught } else { none }
+}
+
 // Returns none while the game goes on. It ends early where it's plain that no time would be enough.
 pub fn Game.ending(self) -> Ending? {
   claim (result == :cleared) == @has_freed_every_dove()
   claim if result is none { not should_lift(@net, @mouse, @mouse) }
+  claim result == @due_ending()
 
+  // I'm never told that I've lost while the net could still be cleared.
+  claim if can_be_cleared(self) { result is none or result == :cleared }
+
+  proof loss_rule.what_clearing_takes(self)
   survey = @survey()
   trapped = @trapped_doves(survey)
+  prove trapped.any(at => not survey[at].has_mouse) == not reaches_every_trapped_dove(self)
+  prove trapped.sum(at => @net.knots[at].strength - @net.knots[at].weight) == trapped_surplus(self)
   if trapped.is_empty() { return :cleared }
   if survey[@mouse].lifts() { return :carried_off }
   if trapped.any(at => not survey[at].has_mouse) { return :cut_off }

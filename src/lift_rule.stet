@@ -114,6 +114,28 @@ proof fn other_pieces_are_untouched(before: [Cord], after: [Cord], mouse: Int, k
   }
 }
 
+pub proof fn other_pieces_stay_as_they_are(before: Net, after: Net, mouse: Int, knot: Int) {
+  require before.knots == after.knots, differ_only_at(before.cords, after.cords, mouse)
+  require not is_joined(before.cords, knot, mouse)
+  claim not is_joined(after.cords, knot, mouse)
+  claim should_lift(after, mouse, knot) == should_lift(before, mouse, knot)
+
+  other_pieces_are_untouched(before.cords, after.cords, mouse, knot)
+}
+
+pub proof fn cutting_joins_nothing(before: [Cord], after: [Cord], mouse: Int) {
+  require differ_only_at(before, after, mouse)
+  claim every a: Int {
+    every b: Int {
+      if is_joined(after, a, b) { is_joined(before, a, b) }
+    }
+  }
+
+  if not before.is_empty() {
+    cutting_joins_nothing(before[..before.size - 1], after[..before.size - 1], mouse)
+  }
+}
+
 // Nothing that she cuts from a piece on the ground can bring down one that has lifted.
 pub proof fn flown_piece_survives_cut(before: Net, after: Net, mouse: Int, knot: Int) {
   require before.knots == after.knots, differ_only_at(before.cords, after.cords, mouse)
@@ -123,6 +145,6 @@ pub proof fn flown_piece_survives_cut(before: Net, after: Net, mouse: Int, knot:
   if is_joined(before.cords, knot, mouse) {
     joined_knots_lift_together(before, mouse, knot, mouse)
   } else {
-    other_pieces_are_untouched(before.cords, after.cords, mouse, knot)
+    other_pieces_stay_as_they_are(before, after, mouse, knot)
   }
 }
