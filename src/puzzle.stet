@@ -1,6 +1,7 @@
 // A net with a time limit, and the moves that clear it in that time.
 import random { Rng }
 import ./game { Game, Move }
+import ./loss_rule { can_be_cleared }
 import ./net { Net }
 import ./route
 import ./seams
@@ -18,12 +19,17 @@ pub type Puzzle {
   pub readonly par: Size,
 }
   // Every net can be cleared in the time given.
+  claim can_be_cleared(@start)
   claim clears(@start, @solution)
 
 // Plays the moves by the real rules, and says whether they're all allowed and free every dove.
 pub fn clears(start: Game, moves: [Move]) -> Bool {
+  claim if result { can_be_cleared(start) }
+
   var game = copy start
   for move in moves {
+    invariant if can_be_cleared(game) { can_be_cleared(start) }
+
     game.play(move) catch _ { return false }
   }
 
