@@ -25,7 +25,8 @@
   her knot, or leaves doves that together can't carry the weights on their own knots. Other hopeless
   games go on until the time runs out.
 - Par is the time of the program's own solution, which isn't always the quickest. The time given is
-  60% over par in the lessons, and falls from 45% over at net 7 to 16% over from net 23 on.
+  60% over par in the lessons, 45% from net 7, 35% from net 11, 28% from net 15, 22% from net 19 and
+  16% from net 23 on, rounded up to a whole tick.
 - A win earns three stars at or under par, two if it uses at most half of the time allowed over
   par, and otherwise one.
 - Undo gives the time back, and works after a loss. Watching the solution leaves the player's own try

@@ -31,6 +31,32 @@ test "a woven net starts whole, has a weak dove, and can be cleared with time to
 
 test "so does the last net of all" { expect_fair(Int.max_value()) }
 
+// These are from NOTES.md, and not from `fields`.
+table percent_over_par(number: Number) -> Int {
+  1..=6   => 60
+  7..=10  => 45
+  11..=14 => 35
+  15..=18 => 28
+  19..=22 => 22
+  else    => 16
+}
+
+fn expect_time_as_noted(number: Number) {
+  found = level(number).puzzle
+  var game = copy found.start
+  for move in found.solution { game.play(move) }
+  expect found.par == found.start.ticks_left - game.ticks_left
+  expect found.start.ticks_left == (found.par * (100 + percent_over_par(number))).ceil_div(100)
+}
+
+test "par is the solution's time, and the time given is its field's share over that" {
+  expect_time_as_noted(each(1..=30))
+}
+
+test "the time gets no tighter after the last field" {
+  expect_time_as_noted(each(100, 1_000_000, Int.max_value()))
+}
+
 test "a number always gives the same net, and the next gives another" {
   expect level(9).puzzle.start == level(9).puzzle.start
   expect level(9).puzzle.start.net != level(10).puzzle.start.net

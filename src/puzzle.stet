@@ -39,6 +39,12 @@ pub fn clears(start: Game, moves: [Move]) -> Bool {
 // Looks for a quick solution, and allows the player its time and some to spare. Returns none if it
 // finds no solution.
 pub fn Puzzle.of(net: Net, mouse: Size, spare_percent: u8, edit rng: Rng) -> Puzzle? {
+  // The time to spare is this share of par, rounded up to a whole tick.
+  claim if result is some(puzzle) {
+    spare = puzzle.start.ticks_left - puzzle.par
+    (spare - 1) * 100 < puzzle.par * spare_percent <= spare * 100
+  }
+
   (solution, par) = try quickest_found(Game.new(net, mouse, ample_ticks), edit rng)
   start = Game.new(net, mouse, par + (par * spare_percent).ceil_div(100))
   if clears(start, solution) { Puzzle { start, solution, par } } else { none }
