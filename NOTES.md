@@ -17,6 +17,7 @@
 4. A thicker cord takes longer to gnaw, and a move that's refused costs nothing.
 5. I win exactly when every dove has flown, and a dove that has flown never comes back down.
 6. I'm never told that I've lost while the net could still be cleared.
+7. A number always gives the same net, with the same par and time, in later versions too.
 
 ## Other rules
 - The mouse stays on her own knot while she gnaws, and a gnaw goes right through the cord.

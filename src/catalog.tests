@@ -1,3 +1,6 @@
+import codec
+import sha256
+
 fn par_and_time(number: Number) -> (Int, Int) {
   found = level(number).puzzle
   (found.par, found.start.ticks_left)
@@ -60,4 +63,45 @@ test "the time gets no tighter after the last field" {
 test "a number always gives the same net, and the next gives another" {
   expect level(9).puzzle.start == level(9).puzzle.start
   expect level(9).puzzle.start.net != level(10).puzzle.start.net
+}
+
+// All that a player is given with this number, written so that the order of the knots and cords in
+// their lists makes no difference.
+fn describe(number: Number) -> Text {
+  found = level(number)
+  start = found.puzzle.start
+  places = start.net.knots.map(knot => (knot.column, knot.row))
+  knots = start.net.knots.map(knot => {
+    "{knot.column},{knot.row} {knot.is_pegged} {knot.strength} {knot.weight}"
+  })
+
+  cords = start.net.cords.map(cord => {
+    (from, to) = (places[cord.from], places[cord.to])
+    "{min(from, to)} {max(from, to)} {cord.thickness.name} {cord.is_cut}"
+  })
+
+  heading = "{found.title} {places[start.mouse]} {found.puzzle.par} {start.ticks_left}"
+  "{heading}\n{knots.sorted().join("\n")}\n{cords.sorted().join("\n")}\n"
+}
+
+fn fingerprint(first: Number, last: Number) -> Text {
+  var nets = ""
+  for number in first..=last { nets.add(describe(number)) }
+  codec.hex(sha256.sha256(nets)[..6])
+}
+
+// A number is all that a player has to keep their place by, and these are the nets that players
+// have had. If one fails, a change to the weaver, the solver or a lesson has taken their place
+// away.
+test fingerprint {
+  1, 6                             => "f5f88f54d747"
+  7, 10                            => "8af8bb74b235"
+  11, 14                           => "6bf1195ad7f9"
+  15, 18                           => "6a2dc3ce2f56"
+  19, 22                           => "abd6234de2f4"
+  23, 26                           => "80e2a6cfb72e"
+  27, 60                           => "202a2db5377a"
+  1000, 1000                       => "ccbb097a30a8"
+  4_294_967_303, 4_294_967_303     => "ca188b06ddd4"  // Net 7, if its number were cut to 32 bits.
+  Int.max_value(), Int.max_value() => "991c0ea78184"
 }

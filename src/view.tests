@@ -176,3 +176,8 @@ test "what the mouse stands on is drawn below her, and nowhere else" {
   screen = screen_after(5, "sd")
   expect screen.contains("•┄┄┄┄┄┄~(E:>┄┄┄┄┄┄•") and screen.contains(`┆\1/(3)`)
 }
+
+test "a number gives the same net however it's reached" {
+  (start, keys) = each((8, "n"), (10, "p"), (9, "dSnnpp"), (9, "dSvxr"))
+  expect screen_after(start, keys) == screen_after(9, "")
+}

@@ -39,6 +39,16 @@ fn main() {
     wait_for(terminal, edit screen, "Net {number}:")
   }
 
+  // The solver uses floats, so the optimized program's net is pinned too.
+  for part in [
+    "[▼]═══════•┄┄┄┄┄┄┄┄•       (4)━━━━━━━•════════•┄┄┄┄┄┄┄(4)┄┄┄┄┄┄[▼]",
+    "Your piece: 8 pegs · strength 34 · weight 47 + 1 for you",
+    "This net can be cleared in 89.",
+    "time 104",
+  ] {
+    wait_for(terminal, edit screen, part)
+  }
+
   terminal.add("q".bytes)
 
   // Read to the end, since it can't end while the terminal's buffer is full.
