@@ -1,35 +1,79 @@
 // A slow, plain version of the game, written from the spec. It flies pieces away one move at a
 // time and remembers that, where the real game works it out afresh. It never ends a game early.
 import random
-import ./game { Game, Move }
+import ./game { Ending, Game, Move }
 import ./net { Cord, Digit, Direction, Knot, Net, Thickness }
 
-type Place = (Int, Int)
+pub type Place = (Int, Int)
 type Spot = bare | peg | weight(Small) | dove(Small) | tangled_dove(Small, Small)
 type Small = Int where 1 <= it <= 3
 
-data Model {
-  spots: Map<Place, Spot>,
+// What's on a knot.
+pub data Load { is_pegged: Bool = false, strength: Digit = 0, weight: Digit = 0 }
+
+pub data Model {
+  // The knots that haven't flown.
+  spots: Map<Place, Load>,
   // A cord is listed from both of its ends, with the time that it takes to gnaw.
   cords: Map<(Place, Place), Int>,
   mouse: Place,
   ticks: Int,
 }
 
-fn Spot.amounts(self) -> (Digit, Digit) {
+fn Spot.load(self) -> Load {
   match self {
-    :bare | :peg => (0, 0)
-    :weight(weight) => (0, weight)
-    :dove(strength) => (strength, 0)
-    :tangled_dove(strength, weight) => (strength, weight)
+    :bare => Load {}
+    :peg => Load { is_pegged: true }
+    :weight(weight) => Load { weight }
+    :dove(strength) => Load { strength }
+    :tangled_dove(strength, weight) => Load { strength, weight }
   }
 }
 
-fn Model.piece(self, start: Place) -> List<Place> {
+// Copies a game that hasn't begun.
+pub fn Model.of(start: Game) -> Model {
+  places: List<Place> = start.net.knots.map(knot => (Int(knot.column), Int(knot.row)))
+  var model = Model {
+    spots: Map(),
+    cords: Map(),
+    mouse: places[start.mouse],
+    ticks: start.ticks_left,
+  }
+
+  for at, knot in start.net.knots {
+    model.spots[places[at]] = Load {
+      is_pegged: knot.is_pegged,
+      strength: knot.strength,
+      weight: knot.weight,
+    }
+  }
+
+  for cord in start.net.cords {
+    ticks = [2, 4, 7][Int(cord.thickness)]
+    model.cords[(places[cord.from], places[cord.to])] = ticks
+    model.cords[(places[cord.to], places[cord.from])] = ticks
+  }
+
+  model.settle()
+  model
+}
+
+pub fn step(from: Place, direction: Direction) -> Place {
+  (column, row) = from
+  match direction {
+    :up => (column, row - 1)
+    :down => (column, row + 1)
+    :left => (column - 1, row)
+    :right => (column + 1, row)
+  }
+}
+
+pub fn Model.piece(self, start: Place) -> List<Place> {
   var piece: List<Place> = [start], next = 0
   while next < piece.size {
-    for (from, to), _ in @cords {
-      if from == piece[next] { piece.push_unique(to) }
+    for direction in Direction.all {
+      to = step(piece[next], direction)
+      if @cords.has((piece[next], to)) { piece.push_unique(to) }
     }
 
     next += 1
@@ -42,18 +86,33 @@ fn Model.settle(edit self) {
   for place in @spots.keys() {
     if not @spots.has(place) { continue }
     piece = @piece(place)
-    strength = piece.sum(each => @spots[each].amounts().0)
-    weight = piece.sum(each => @spots[each].amounts().1) + piece.count(each => each == @mouse)
-    if strength >= weight and not piece.any(each => @spots[each] is :peg) {
+    strength = piece.sum(each => @spots[each].strength)
+    weight = piece.sum(each => @spots[each].weight) + piece.count(each => each == @mouse)
+    if strength >= weight and not piece.any(each => @spots[each].is_pegged) {
       @spots.retain((each, _) => not piece.has(each))
     }
   }
 }
 
-fn Model.is_cleared(self) -> Bool { @spots.all((_, spot) => spot.amounts().0 == 0) }
+fn Model.is_cleared(self) -> Bool { @spots.all((_, load) => load.strength == 0) }
 
-fn Model.play(edit self, move: Move) -> Bool {
-  target = (@mouse.0 + move.direction.columns, @mouse.1 + move.direction.rows)
+// The ending that NOTES.md calls for. `play` takes no notice of it.
+pub fn Model.ending(self) -> Ending? {
+  if @is_cleared() { return :cleared }
+  if not @spots.has(@mouse) { return :carried_off }
+  doves = @spots.keys().filter(place => @spots[place].strength > 0)
+  within_reach = @piece(@mouse)
+  if not doves.all(place => within_reach.has(place)) { return :cut_off }
+  if doves.sum(place => @spots[place].strength) < doves.sum(place => @spots[place].weight) {
+    return :too_weak
+  }
+
+  if within_reach.size == 1 { return :marooned }
+  if @ticks == 0 { :caught } else { none }
+}
+
+pub fn Model.play(edit self, move: Move) -> Bool {
+  target = step(@mouse, move.direction)
   gnaw_ticks = @cords.get((@mouse, target)) else return false
   ticks = if move.action is :gnaw { gnaw_ticks } else { 1 }
   if ticks > @ticks or not @spots.has(@mouse) { return false }
@@ -89,42 +148,30 @@ fn Model.can_be_cleared(self) -> Bool {
   false
 }
 
-// Builds the same net of three knots by two for the game and for the model.
-fn build(spots: [Spot; 6], strands: [Thickness?], ticks: u8) -> (Game, Model) {
-  var model = Model { spots: Map(), cords: Map(), mouse: (0, 0), ticks }
+// Builds a net of three knots by two.
+fn build(spots: [Spot; 6], strands: [Thickness?], ticks: u8) -> Game {
   var knots = List<Knot>(), cords = List<Cord>()
   for at, spot in spots {
-    model.spots[(at % 3, at / 3)] = spot
-    (strength, weight) = spot.amounts()
-    knots.push(Knot {
-      column: u8(at % 3),
-      row: u8(at / 3),
-      is_pegged: spot is :peg,
-      strength,
-      weight,
-    })
+    Load { is_pegged, strength, weight } = spot.load()
+    knots.push(Knot { column: u8(at % 3), row: u8(at / 3), is_pegged, strength, weight })
   }
 
   for at, (from, to) in [(0, 1), (2, 1), (3, 4), (4, 5), (0, 3), (4, 1), (2, 5)] {
-    thickness = strands[at] else continue
-    cords.push(Cord { from, to, thickness })
-    a = (from % 3, from / 3)
-    b = (to % 3, to / 3)
-    model.cords[(a, b)] = [2, 4, 7][Int(thickness)]
-    model.cords[(b, a)] = [2, 4, 7][Int(thickness)]
+    if strands[at] is some(thickness) { cords.push(Cord { from, to, thickness }) }
   }
 
-  model.settle()
-  (Game.new(Net.new(knots, cords), 0, ticks), model)
+  Game.new(Net.new(knots, cords), 0, ticks)
 }
 
 fn expect_agreement(spots: [Spot; 6], strands: [Thickness?], ticks: u8, moves: [Move]) {
-  var (real, model) = build(spots, strands, ticks)
+  var real = build(spots, strands, ticks)
+  var model = Model.of(real)
   for move in moves {
     if real.ending() is not none { break }
     var was_played = true
     real.play(move) catch _ { was_played = false }
     expect was_played == model.play(move)
+    expect real.ending() == model.ending()
     expect real.ticks_left == model.ticks and (real.mouse % 3, real.mouse / 3) == model.mouse
     for at, piece in real.survey() {
       expect piece.lifts() == not model.spots.has((at % 3, at / 3))
