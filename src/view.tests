@@ -1,28 +1,5 @@
-// A Session runs the view with no terminal.
 import ./catalog { Number }
-import ./game { Move }
-
-type Player { app: App, session: ui.Session }
-
-fn Player.new(number: Number, size: (Int, Int) = (80, 24)) -> Player {
-  Player { app: App.new(number), session: ui.Session.new(size) }
-}
-
-// Types these keys, and returns the text on the screen.
-fn Player.press(edit self, keys: Str) -> Text {
-  @session.send_keys(keys)
-  frame = @session.render((edit provider) => with ui.View = edit provider { show(edit @app) })
-  frame.text()
-}
-
-fn Player.wait(edit self, beats: Int) -> Text {
-  for _ in 0..beats {
-    @session.advance(scene.beat_time)
-    _ = @press("")
-  }
-
-  @press("")
-}
+import ./player { Player, keys_for }
 
 // Returns the screen just after these keys are typed at this net.
 fn screen_after(number: Number, keys: Str, size: (Int, Int) = (80, 24)) -> Text {
@@ -118,16 +95,6 @@ test "u takes back a move, even one that lost, and r takes back all of them" {
 test "Enter goes on after a win, and n and p change nets at any time" {
   expect screen_after(1, each("ddD\r", "dn", "nnp", "pn")) == screen_after(2, "")
   expect screen_after(1, "d\r") == screen_after(1, "d")
-}
-
-// Returns the keys that make these moves.
-fn keys_for(moves: [Move]) -> Text {
-  moves
-    .map(move => {
-      keys = if move.action is :gnaw { "WSAD" } else { "wsad" }
-      "{Char(keys[Int(move.direction)])}"
-    })
-    .join("")
 }
 
 test "typing a net's solution clears it" {

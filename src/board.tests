@@ -1,0 +1,50 @@
+// The board is read back from the screen, and compared with the model.
+import ./catalog { Number }
+import ./model { Load, Model, Place }
+import ./player { Player, keys_for }
+import ./reader
+
+// `whole` is the model before any move.
+pub fn expect_board(screen: Str, corner: (Int, Int), whole: Model, now: Model) {
+  seen = reader.read(screen, corner)
+  expect seen.spots == now.spots
+  expect seen.mouse == if now.spots.has(now.mouse) { now.mouse } else { none }
+
+  var cords = copy now.cords
+  cords.retain(((from, _), _) => now.spots.has(from))
+  expect seen.cords == cords
+
+  // The mouse or a load covers a frayed end that's beside it.
+  frayed_ends = whole.cords.keys().filter(((from, to)) => {
+    load = now.spots.get(from) else return false
+    not now.cords.has((from, to)) and (from.0 == to.0 or (load == Load {} and from != now.mouse))
+  })
+
+  expect seen.frayed_ends == Set.of(frayed_ends)
+}
+
+fn expect_board_all_through(number: Number) {
+  var player = Player.new(number)
+  puzzle = player.app.level.puzzle
+  whole = Model.of(puzzle.start)
+  corner = reader.find_corner(player.press(""), whole.mouse)
+  expect_board(player.press(""), corner, whole, whole)
+
+  var now = copy whole
+  for move in puzzle.solution {
+    before = now
+    expect now.play(move)
+    _ = player.press(keys_for([move]))
+
+    // After a thread, the crumbs are gone just before whatever has lifted leaves the ground.
+    if before.ticks - now.ticks == 2 {
+      expect_board(player.wait(3), corner, whole, Model { ..now, spots: before.spots })
+    }
+
+    expect_board(player.settle(), corner, whole, now)
+  }
+}
+
+test "every knot, cord, peg, dove and weight is shown as it is, from the first move to the last" {
+  expect_board_all_through(each(1..=26))
+}

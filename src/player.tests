@@ -1,0 +1,50 @@
+// Plays the real view for other tests. A Session runs it with no terminal.
+import extra/term_ui as ui
+import ./app { App }
+import ./catalog { Number }
+import ./game { Move }
+import ./scene
+import ./view
+
+pub type Player { pub app: App, session: ui.Session }
+
+pub fn Player.new(number: Number, size: (Int, Int) = (80, 24)) -> Player {
+  Player { app: App.new(number), session: ui.Session.new(size) }
+}
+
+// Types these keys, and returns the text on the screen.
+pub fn Player.press(edit self, keys: Str) -> Text {
+  @session.send_keys(keys)
+  frame = @session.render((edit provider) => with ui.View = edit provider { view.show(edit @app) })
+  frame.text()
+}
+
+pub fn Player.wait(edit self, beats: Int) -> Text {
+  for _ in 0..beats {
+    @session.advance(scene.beat_time)
+    _ = @press("")
+  }
+
+  @press("")
+}
+
+// Returns the screen once the animations have ended, without drawing those in between.
+pub fn Player.settle(edit self) -> Text {
+  while @app.scene.fowler_lag > 0
+      or @app.scene.gnawed is not none
+      or not @app.scene.flights.is_empty() {
+    @app.beat()
+  }
+
+  @press("")
+}
+
+// Returns the keys that make these moves.
+pub fn keys_for(moves: [Move]) -> Text {
+  moves
+    .map(move => {
+      keys = if move.action is :gnaw { "WSAD" } else { "wsad" }
+      "{Char(keys[Int(move.direction)])}"
+    })
+    .join("")
+}
