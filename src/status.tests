@@ -1,0 +1,160 @@
+// Whole games are typed in, and all of the screen is compared with the model after each key.
+import random { Rng }
+import ./board
+import ./catalog { Number }
+import ./game { Move }
+import ./model { Model }
+import ./net { Direction }
+import ./player { Player, keys_for }
+import ./reader
+
+// A player's try at one net, beside the model as it was after each move that hasn't been taken
+// back.
+type Attempt { player: Player, corner: (Int, Int), history: List<Model> }
+
+fn Attempt.new(number: Number) -> Attempt {
+  var player = Player.new(number)
+  whole = Model.of(player.app.level.puzzle.start)
+  Attempt { corner: reader.find_corner(player.press(""), whole.mouse), player, history: [whole] }
+}
+
+fn Attempt.now(self) -> read Model { @history[@history.size - 1] }
+
+fn Attempt.play(edit self, move: Move, keys: Str) {
+  var next = copy @now()
+  has_cord = next.cords.has((next.mouse, model.step(next.mouse, move.direction)))
+  is_made = next.ending() is none and next.play(move)
+  if is_made { @history.push(next) }
+  advice = if is_made {
+    @player.app.level.hint[..]
+  } else if has_cord {
+    "There isn't time left to gnaw through that."
+  } else {
+    "There's no cord that way."
+  }
+
+  @expect_screen(keys, copy advice)
+}
+
+// Keeps only this many of the moves, by these keys.
+fn Attempt.go_back(edit self, moves: Size, keys: Str) {
+  @history.truncate(moves + 1)
+  @expect_screen(keys, copy @player.app.level.hint)
+}
+
+fn Attempt.expect_screen(edit self, keys: Str, advice: Str) {
+  // The numbers are right at once, and don't wait for the animations.
+  @expect_status(@player.press(keys).lines(), advice)
+  screen = @player.settle()
+  @expect_status(screen.lines(), advice)
+  board.expect_board(screen, @corner, @history[0], @now())
+
+  // The fowler has 60 columns to walk, and only arrives when the time is up.
+  ahead = (60 * @now().ticks).ceil_div(@history[0].ticks)
+  expect screen.lines()[1].trim() == "FOWLER►{"·".repeat(ahead)}# time {@now().ticks}"
+}
+
+fn Attempt.expect_status(self, lines: [Str], advice: Str) {
+  (whole, now) = (@history[0], @now())
+  trapped = now.spots.count((_, load) => load.strength > 0)
+  freed = whole.spots.count((_, load) => load.strength > 0) - trapped
+  expect lines[0].ends_with("freed {" v".repeat(freed)}{" ·".repeat(trapped)}")
+  expect lines[1].ends_with("# time {now.ticks}")
+
+  ending = now.ending() else {
+    expect lines[20].trim() == sums(now) and lines[21].trim() == advice
+    return
+  }
+
+  expect lines[20].trim() == match ending {
+    :cleared => verdict(whole.ticks - now.ticks, @player.app.level.puzzle.par, whole.ticks)
+    :carried_off => "Up you go! But there are doves still under the net."
+    :cut_off => "You've cut your last way to a dove that can't lift its piece."
+    :too_weak => "The doves that are left are too weak without their friends."
+    :marooned => "You've cut every cord around you, and your dove can't lift off."
+    :caught => "The fowler is back."
+  }
+
+  expect lines[21].contains("next net") == (ending is :cleared)
+}
+
+fn sums(now: Model) -> Text {
+  loads = now.piece(now.mouse).map(place => now.spots[place])
+  pegs = match loads.count(load => load.is_pegged) {
+    0 => "no peg"
+    1 => "1 peg"
+    count => "{count} pegs"
+  }
+
+  (strength, weight) = (loads.sum(load => load.strength), loads.sum(load => load.weight))
+  "Your piece: {pegs} · strength {strength} · weight {weight} + 1 for you"
+}
+
+fn verdict(taken: Int, par: Int, given: Int) -> Text {
+  over = taken - par
+  earned = if over <= 0 { "★★★" } else if over <= (given - par) / 2 { "★★☆" } else { "★☆☆" }
+  "Every dove is free! {earned} You took {taken}, and par is {par}."
+}
+
+// Picks one of the ways to type this move that README.md gives.
+fn any_keys_for(move: Move, edit rng: Rng) -> Text {
+  (arrow, letters) = match move.direction {
+    :up => ("A", "wk")
+    :down => ("B", "sj")
+    :left => ("D", "ah")
+    :right => ("C", "dl")
+  }
+
+  letter = letters[rng.below(2)]
+  plain = if rng.chance(0.3) { "\x1b[{arrow}" } else { "{Char(letter)}" }
+  if move.action is :run { return plain }
+  [" {plain}", "\x1b[1;2{arrow}", "{Char(letter)}".upper_ascii()][rng.below(3)]
+}
+
+// Follows the solution for a while, and then wanders, gnaws and takes moves back.
+fn expect_true_screens(number: Number, seed: u64) {
+  var attempt = Attempt.new(number), rng = random.new(seed)
+  solution = copy attempt.player.app.level.puzzle.solution
+  for move in solution[..rng.between(0, solution.size)] {
+    attempt.play(move, any_keys_for(move, edit rng))
+  }
+
+  for _ in 0..40 {
+    if rng.chance(0.02) {
+      attempt.go_back(0, "r")
+    } else if rng.chance(if attempt.now().ending() is none { 0.1 } else { 0.7 }) {
+      attempt.go_back(max(attempt.history.size - 2, 0), ["u", "\x7f"][rng.below(2)])
+    } else {
+      action = if rng.chance(0.4) { game.Action.gnaw } else { :run }
+      move = Move { action, direction: Direction.all[rng.below(4)] }
+      attempt.play(move, any_keys_for(move, edit rng))
+    }
+  }
+}
+
+test "the screen tells the truth after any keys" (number: u8, seed: u64) {
+  expect_true_screens(number % 26 + 1, seed)
+}
+
+// Returns how these keys end the game, once each screen on the way has been checked.
+fn checked_ending(number: Number, keys: Str) -> Ending? {
+  var attempt = Attempt.new(number)
+  for key in keys.bytes {
+    direction = Direction.all["wsad".find(key.lower_ascii()) else panic("it isn't a direction")]
+    move = Move { action: if key is 'A'..='Z' { :gnaw } else { :run }, direction }
+    attempt.play(move, keys_for([move]))
+  }
+
+  attempt.now().ending()
+}
+
+// Keys at random seldom reach some of these.
+test checked_ending {
+  1, "ddD"       => :cleared
+  1, "adaddD"    => :cleared  // Two ticks of the three over par.
+  1, "dadadad"   => :caught
+  4, "dD"        => :cut_off
+  5, "dddsWADS"  => :carried_off
+  5, "dddsWASdA" => :too_weak
+  4, "ddddDaaDA" => :marooned
+}
