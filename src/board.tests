@@ -48,3 +48,34 @@ fn expect_board_all_through(number: Number) {
 test "every knot, cord, peg, dove and weight is shown as it is, from the first move to the last" {
   expect_board_all_through(each(1..=26))
 }
+
+test "a solution that's watched is shown on the whole net, whatever the player has cut" {
+  var player = Player.new(9)
+  puzzle = player.app.level.puzzle
+  whole = Model.of(puzzle.start)
+  corner = reader.find_corner(player.press(""), whole.mouse)
+  _ = player.press(keys_for(puzzle.solution[..10]))
+  expect_board(player.press("v"), corner, whole, whole)
+
+  var last = copy whole
+  for move in puzzle.solution { expect last.play(move) }
+  screen = player.wait(6 * puzzle.solution.size + 20)
+  expect_board(screen, corner, whole, last)
+  expect screen.lines()[1].ends_with("# time {last.ticks}")
+  expect screen.contains("Here's one way, in {whole.ticks - last.ticks}.")
+}
+
+// Returns the faint signs of cords on the board, after these keys.
+fn faint_cords(number: Number, keys: Str) -> Text {
+  var player = Player.new(number)
+  _ = player.press(keys)
+  _ = player.settle()
+  runs = player.frame().runs()[2..20].flat_map(row => row.filter(run => run.style == paint.faint))
+  signs = runs.flat_map(run => run.text.char_list().filter(sign => "┄┆━┃═║".contains("{sign}")))
+  signs.map(sign => "{sign}").join("")
+}
+
+test "the cords that the mouse can't reach are faint, and no others" {
+  expect faint_cords(6, "") == ""
+  expect faint_cords(6, "A") == "┄┄┄┄┄┄"
+}

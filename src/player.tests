@@ -1,5 +1,6 @@
 // Plays the real view for other tests. A Session runs it with no terminal.
 import extra/term_ui as ui
+import extra/tui { Frame }
 import ./app { App }
 import ./catalog { Number }
 import ./game { Move }
@@ -12,11 +13,14 @@ pub fn Player.new(number: Number, size: (Int, Int) = (80, 24)) -> Player {
   Player { app: App.new(number), session: ui.Session.new(size) }
 }
 
+pub fn Player.frame(edit self) -> Frame {
+  @session.render((edit provider) => with ui.View = edit provider { view.show(edit @app) })
+}
+
 // Types these keys, and returns the text on the screen.
 pub fn Player.press(edit self, keys: Str) -> Text {
   @session.send_keys(keys)
-  frame = @session.render((edit provider) => with ui.View = edit provider { view.show(edit @app) })
-  frame.text()
+  @frame().text()
 }
 
 pub fn Player.wait(edit self, beats: Int) -> Text {

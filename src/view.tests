@@ -148,3 +148,20 @@ test "a number gives the same net however it's reached" {
   (start, keys) = each((8, "n"), (10, "p"), (9, "dSnnpp"), (9, "dSvxr"))
   expect screen_after(start, keys) == screen_after(9, "")
 }
+
+test "the legend gives each sign's meaning, in the game and on the page of rules" {
+  legend = `\3/ dove   (2) weight   [▼] peg   ┄┄┄ thread 2   ━━━ twine 4   ═══ rope 7`
+  expect screen_after(2, each("", "?")).contains(legend)
+}
+
+test "a bigger terminal shows the same picture in its middle" {
+  small = screen_after(23, "")
+  big = screen_after(23, "", (100, 30))
+  for y, line in small.lines() {
+    expect big.lines()[y + 3] == "{" ".repeat(10)}{line}".trim_end()
+  }
+}
+
+test "a key that means nothing changes nothing" {
+  expect screen_after(2, each("dx", "dX", "d5", "d\t")) == screen_after(2, "d")
+}
