@@ -150,11 +150,14 @@ fn checked_ending(number: Number, keys: Str) -> Ending? {
 
 // Keys at random seldom reach some of these.
 test checked_ending {
-  1, "ddD"       => :cleared
-  1, "adaddD"    => :cleared  // Two ticks of the three over par.
-  1, "dadadad"   => :caught
-  4, "dD"        => :cut_off
-  5, "dddsWADS"  => :carried_off
-  5, "dddsWASdA" => :too_weak
-  4, "ddddDaaDA" => :marooned
+  1, "ddD"             => :cleared
+  1, "adaddD"          => :cleared  // Two ticks of the three over par.
+  4, "ddddDaaAdA"      => :cleared  // Exactly half of the time over par.
+  2, "sDwS"            => none      // A bare scrap blows away.
+  5, "sdWSAdSdWSDawAD" => none      // Her piece has no peg, but it's too heavy.
+  1, "dadadad"         => :caught
+  4, "dD"              => :cut_off
+  5, "dddsWADS"        => :carried_off
+  5, "dddsWASdA"       => :too_weak
+  4, "ddddDaaDA"       => :marooned
 }

@@ -87,6 +87,14 @@ test "each lesson's trap loses, and says why" {
   expect screen_after(number, keys).contains(message)
 }
 
+test "Enter starts the same net again after every kind of loss" {
+  (number, keys) =
+    each((1, "dadadad"), (4, "dD"), (4, "ddddDaaDA"), (5, "dddsWADS"), (5, "dddsWASdA"))
+  expect screen_after(number, "{keys}\r") == screen_after(number, "")
+}
+
+test "taking back a move cancels a Space" { expect screen_after(2, "d ud") == screen_after(2, "d") }
+
 test "u takes back a move, even one that lost, and r takes back all of them" {
   expect settled_screen(4, "dDu") == settled_screen(4, "d")
   expect screen_after(4, each("u", "dDuuu", "dDr", "dD\r")) == screen_after(4, "")
