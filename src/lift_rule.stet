@@ -73,6 +73,7 @@ pub proof fn joined_knots_share_a_piece(cords: [Cord], a: Int, b: Int) {
   claim every other: Int { is_joined(cords, a, other) == is_joined(cords, b, other) }
   claim every other: Int { is_joined(cords, other, a) == is_joined(cords, other, b) }
 
+  // This follows from being joined being an equivalence.
   joined_knots_agree(cords)
 }
 

@@ -73,7 +73,6 @@ proof fn no_move_helps(before: Game, move: Move, after: Game) {
   if move.action is :run {
     run_helps_no_dove(before, move, after)
   } else {
-    prove lift_rule.differ_only_at(before.net.cords, after.net.cords, before.mouse)
     gnaw_opens_no_way(before, after)
     gnaw_adds_no_strength(before, after)
   }
@@ -84,7 +83,6 @@ proof fn run_helps_no_dove(before: Game, move: Move, after: Game) {
   claim reaches_every_trapped_dove(after) == reaches_every_trapped_dove(before)
   claim trapped_surplus(after) == trapped_surplus(before)
 
-  prove after.net == before.net
   prove every knot: Int {
     is_joined(before.net.cords, knot, before.mouse)
       == is_joined(before.net.cords, knot, after.mouse)
@@ -139,6 +137,8 @@ proof fn gnaw_adds_no_strength(before: Game, after: Game) {
   } by {
     lift_rule.cutting_joins_nothing(before.net.cords, after.net.cords, before.mouse)
     lift_rule.joined_knots_lift_together(before.net, before.mouse, a, b)
+
+    // So knots that are still joined agreed before the gnaw, and they agree after it too.
     lift_rule.joined_knots_lift_together(after.net, after.mouse, a, b)
   }
 

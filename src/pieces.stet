@@ -76,6 +76,8 @@ fn add_up(net: Net, labels: [Size], mouse: Size, knot: Size) -> Piece {
   var pegs = 0, strength = 0, weight = 0
   for at, member in net.knots {
     invariant pegs == piece_total(net, knot, at, each => if each.is_pegged { 1 } else { 0 })
+
+    // A knot with no dove adds 0.
     invariant strength == piece_total(net, knot, at, each => each.strength)
 
     // The mouse's weight is added after the loop.
