@@ -22,14 +22,14 @@
 ## Other rules
 - The mouse stays on her own knot while she gnaws, and a gnaw goes right through the cord.
 - A gnaw that needs more time than is left is refused. Freeing the last dove on the last tick wins.
-- A game is lost at once if she's carried off, loses her way to a trapped dove, has no cord left at
-  her knot, or leaves doves that together can't carry the weights on their own knots. Other hopeless
-  games go on until the time runs out.
+- A game is lost at once if she's carried off, loses her way to a trapped dove, leaves doves that
+  together can't carry the weights on their own knots, or has no cord left at her knot. The first of
+  those that applies is the reason given. Other hopeless games go on until the time runs out.
 - Par is the time of the program's own solution, which isn't always the quickest. The time given is
   60% over par in the lessons, 45% from net 7, 35% from net 11, 28% from net 15, 22% from net 19 and
   16% from net 23 on, rounded up to a whole tick.
 - A win earns three stars at or under par, two if it uses at most half of the time allowed over
   par, and otherwise one.
-- Undo gives the time back, and works after a loss. Watching the solution leaves the player's own try
-  as it was.
+- Undo gives the time back, and works after a loss. Watching the solution leaves the player's own
+  try as it was.
 - Any net can be played without clearing those before it.
