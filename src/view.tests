@@ -173,3 +173,11 @@ test "a bigger terminal shows the same picture in its middle" {
 test "a key that means nothing changes nothing" {
   expect screen_after(2, each("dx", "dX", "d5", "d\t")) == screen_after(2, "d")
 }
+
+test "Backspace takes back a move on a terminal that sends it as Ctrl-H" {
+  expect screen_after(2, "d\x08") == screen_after(2, "")
+}
+
+test "the keypad's Enter goes on after a win under tmux, which sends it as a line feed" {
+  expect screen_after(1, "ddD\n") == screen_after(2, "")
+}
