@@ -181,3 +181,32 @@ test "Backspace takes back a move on a terminal that sends it as Ctrl-H" {
 test "the keypad's Enter goes on after a win under tmux, which sends it as a line feed" {
   expect screen_after(1, "ddD\n") == screen_after(2, "")
 }
+
+// The ways that xterm, rxvt, tmux, the Linux console and a VT100 send each key that isn't a
+// character. Other tests check what the first of each does.
+const ways_to_send: List<List<Text>> = [
+  ["\x1b[A", "\x1bOA"],     // Up
+  ["\x1b[B", "\x1bOB"],     // Down
+  ["\x1b[C", "\x1bOC"],     // Right
+  ["\x1b[D", "\x1bOD"],     // Left
+  ["\x1b[1;2A", "\x1b[a"],  // Shift-Up
+  ["\x1b[1;2B", "\x1b[b"],  // Shift-Down
+  ["\x1b[1;2C", "\x1b[c"],  // Shift-Right
+  ["\x1b[1;2D", "\x1b[d"],  // Shift-Left
+  ["\x7f", "\x08"],         // Backspace
+  ["\r", "\x1bOM", "\n"],   // Enter
+]
+
+test "a key does the same on every screen, however the terminal sends it" {
+  (number, before) = each(
+    (5, "sdd"),   // with a cord each way
+    (5, "sdd "),  // about to gnaw
+    (1, "ddD"),   // won
+    (4, "dD"),    // lost
+    (5, "sdd?"),  // reading the rules
+    (5, "sddv"),  // watching the solution
+  )
+  ways = each(ways_to_send)
+  usual = screen_after(number, "{before}{ways[0]}")
+  for way in ways[1..] { expect screen_after(number, "{before}{way}") == usual }
+}
