@@ -33,3 +33,4 @@
 - Undo gives the time back, and works after a loss. Watching the solution leaves the player's own
   try as it was.
 - Any net can be played without clearing those before it.
+- Ctrl-H counts as Backspace and Ctrl-J as Enter, since some terminals send those keys that way.

@@ -24,12 +24,14 @@ table direction_of(key: Key) -> Direction? {
   else                               => none
 }
 
-// Returns false for anything but a plain or shifted key, so that Ctrl-C and Ctrl-Z work as usual.
+// Returns false for Ctrl keys that the game has no use for, so Ctrl-C and Ctrl-Z work as usual.
 fn handle(edit app: App, event: Event) -> Bool {
   (key, is_shifted) = match event {
     :key(:char(letter), :plain) => (Key.char(letter.lower_ascii()), letter is 'A'..='Z')
     :key(other, :plain) => (other, false)
     :key(other, :shift) => (other, true)
+    :key(:char('h'), :ctrl) => (Key.backspace, false)  // as some terminals send it
+    :key(:char('j'), :ctrl) => (Key.enter, false)      // as tmux sends the keypad's
     else => return false
   }
 
