@@ -8,6 +8,11 @@
   the last doves, and loses if any are left behind.
 - **Does a bare scrap lift?** The cords weigh nothing, so a piece with no peg, dove, weight or mouse
   meets the rule as it's written (0 covers 0). It blows away.
+- **Should one key be able to throw away a try?** Here r, n, p and q do, without asking, and undo
+  doesn't bring it back. q does even where the screen says "Press any key". They could ask first, or
+  undo could reach back past r, n and p.
+- **Should keys work while the terminal is too small?** Here they do, so behind "Enlarge to 80x24"
+  they close the rules, move the mouse or restart the net unseen. The game could ignore all but q.
 
 ## Rules that must always hold
 1. A piece lifts exactly when it has no peg and its doves' combined strength covers its weight,
