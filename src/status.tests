@@ -8,8 +8,8 @@ import ./net { Direction }
 import ./player { Player, keys_for }
 import ./reader
 
-// A player's try at one net, beside the model as it was after each move that hasn't been taken
-// back.
+// A player's try at one net, beside the model as it was after each move or restart that hasn't been
+// taken back.
 type Attempt { player: Player, corner: (Int, Int), history: List<Model> }
 
 fn Attempt.new(number: Number) -> Attempt {
@@ -36,9 +36,13 @@ fn Attempt.play(edit self, move: Move, keys: Str) {
   @expect_screen(keys, copy advice)
 }
 
-// Keeps only this many of the moves, by these keys.
-fn Attempt.go_back(edit self, moves: Size, keys: Str) {
-  @history.truncate(moves + 1)
+fn Attempt.restart(edit self, keys: Str) {
+  if @now() != @history[0] { @history.push(@history[0]) }
+  @expect_screen(keys, copy @player.app.level.hint)
+}
+
+fn Attempt.undo(edit self, keys: Str) {
+  if @history.size > 1 { _ = @history.pop() }
   @expect_screen(keys, copy @player.app.level.hint)
 }
 
@@ -111,7 +115,8 @@ fn any_keys_for(move: Move, edit rng: Rng) -> Text {
   [" {plain}", "\x1b[1;2{arrow}", "{Char(letter)}".upper_ascii()][rng.below(3)]
 }
 
-// Follows the solution for a while, and then wanders, gnaws and takes moves back.
+// Follows the solution for a while, then wanders, gnaws, restarts and takes things back, and last
+// takes back all that's left.
 fn expect_true_screens(number: Number, seed: u64) {
   var attempt = Attempt.new(number), rng = random.new(seed)
   solution = copy attempt.player.app.level.puzzle.solution
@@ -120,16 +125,21 @@ fn expect_true_screens(number: Number, seed: u64) {
   }
 
   for _ in 0..40 {
-    if rng.chance(0.02) {
-      attempt.go_back(0, "r")
-    } else if rng.chance(if attempt.now().ending() is none { 0.1 } else { 0.7 }) {
-      attempt.go_back(max(attempt.history.size - 2, 0), ["u", "\x7f"][rng.below(2)])
+    ending = attempt.now().ending()
+    if rng.chance(0.05) {
+      attempt.restart("r")
+    } else if ending is some(loss) and loss is not :cleared and rng.chance(0.1) {
+      attempt.restart("\r")
+    } else if rng.chance(if ending is none { 0.1 } else { 0.7 }) {
+      attempt.undo(["u", "\x7f"][rng.below(2)])
     } else {
       action = if rng.chance(0.4) { game.Action.gnaw } else { :run }
       move = Move { action, direction: Direction.all[rng.below(4)] }
       attempt.play(move, any_keys_for(move, edit rng))
     }
   }
+
+  for _ in 0..attempt.history.size { attempt.undo("u") }
 }
 
 test "the screen tells the truth after any keys" (number: u8, seed: u64) {
