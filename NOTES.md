@@ -35,7 +35,9 @@
   16% from net 23 on, rounded up to a whole tick.
 - A win earns three stars at or under par, two if it uses at most half of the time allowed over
   par, and otherwise one.
-- Undo gives the time back, and works after a loss. Watching the solution leaves the player's own
-  try as it was.
+- Undo gives the time back, and works after a loss. It also takes back any number of restarts, each
+  to the try just as it stood, even a lost or won one, but it never reaches into another net. A
+  restart when the net already stands at its start leaves nothing more to take back.
+- Watching the solution leaves the player's own try as it was.
 - Any net can be played without clearing those before it.
 - Ctrl-H counts as Backspace and Ctrl-J as Enter, since some terminals send those keys that way.

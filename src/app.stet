@@ -16,19 +16,26 @@ pub type App {
   pub readonly level: Level,
   pub readonly mode: Mode = :playing,
   pub readonly scene: Scene,
-  // The scene as it was before each move.
-  pub readonly history: List<Scene> = [],
+  // The scene as it was before each move or restart. It can grow without limit, and the App is
+  // copied at every key and beat, so the copies share these.
+  pub readonly history: List<Frozen<Scene>> = [],
   // Whether the next direction gnaws instead of running.
   pub readonly has_teeth_bared: Bool = false,
   // Why the last move wasn't made.
   pub readonly refusal: Refusal? = none,
 }
 
-pub fn App.new(number: Number) -> App { App.starting(catalog.level(number)) }
+pub fn App.new(number: Number) -> App {
+  level = catalog.level(number)
+  App { scene: Scene.new(level.puzzle.start), level }
+}
 
-fn App.starting(take level: Level) -> App { App { scene: Scene.new(level.puzzle.start), level } }
-
-pub fn App.restart(edit self) { self = App.starting(@level) }
+pub fn App.restart(edit self) {
+  @has_teeth_bared = false
+  @refusal = none
+  if @scene.game != @level.puzzle.start { @history.push(Frozen.of(@scene.at_rest())) }
+  @scene = Scene.new(@level.puzzle.start)
+}
 
 // Goes forward or back by this many nets, if there's one there.
 pub fn App.skip(edit self, step: Int) {
@@ -61,13 +68,13 @@ fn App.play(edit self, move: Move) {
     return
   }
 
-  @history.push(before)
+  @history.push(Frozen.of(before))
 }
 
 pub fn App.undo(edit self) {
   @has_teeth_bared = false
   @refusal = none
-  if @history.pop() is some(earlier) { @scene = earlier }
+  if @history.pop() is some(earlier) { @scene = earlier.value }
 }
 
 pub fn App.watch_solution(edit self) {

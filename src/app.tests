@@ -39,3 +39,14 @@ test "u takes back a restart after a win" {
   expect win.contains("Every dove is free!")
   expect player.press("ru") == win
 }
+
+test "a restart cancels a Space and a refusal, even at the start of a net" {
+  var player = Player.new(5)
+  start = player.press("")
+  expect player.press(each(" r", "wr", "s r", "sar")) == start
+}
+
+test "the page of rules says that u takes back a restart" {
+  var player = Player.new(5)
+  expect player.press("?").contains("u or Backspace   take back a move or a restart")
+}

@@ -13,7 +13,7 @@ const story = [
 const keys = [
   ("arrows, WASD or HJKL", "run along a cord"),
   ("Shift + a direction", "gnaw through it (or Space, then a direction)"),
-  ("u or Backspace", "take back a move"),
+  ("u or Backspace", "take back a move or a restart"),
   ("r", "start this net again"),
   ("v", "see it done"),
   ("n, p", "go to the next or the previous net"),
