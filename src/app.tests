@@ -1,5 +1,23 @@
 // No slip of the finger loses a try.
+import ./catalog { Number }
 import ./player { Player }
+
+const question = "Leave this try? y leaves, any other key stays."
+
+// Returns a player who has typed these keys at this net, once the animations have ended.
+fn after(number: Number, keys: Str) -> Player {
+  var player = Player.new(number)
+  _ = player.press(keys)
+  _ = player.settle()
+  player
+}
+
+// Returns the same screen, with the question on its message line.
+fn with_question(screen: Str) -> Text {
+  var lines = screen.lines().map(line => copy line)
+  lines[21] = " ".repeat(17) + question
+  lines.join("\n")
+}
 
 fn time_left(screen: Str) -> Int? { (try screen.lines()[1].cut_text("# time ").1).to_int() }
 
@@ -49,4 +67,61 @@ test "a restart cancels a Space and a refusal, even at the start of a net" {
 test "the page of rules says that u takes back a restart" {
   var player = Player.new(5)
   expect player.press("?").contains("u or Backspace   take back a move or a restart")
+}
+
+test "n asks before it leaves a try, and only y leaves" {
+  var player = after(5, "sddA")
+  own_try = player.press("")
+  expect own_try.contains("Net 5:") and time_left(own_try) == 27
+  expect player.press("n") == with_question(own_try)
+  expect player.press("d") == own_try
+  expect player.press("nn") == own_try
+
+  next = player.press("ny")
+  expect next.contains("Net 6:") and time_left(next) == 28
+  expect player.press("u") == next
+
+  back = player.press("p")
+  expect back.contains("Net 5:") and time_left(back) == 32 and not back.contains(question)
+}
+
+test "p asks too, and y or Y does what was asked" {
+  (key, number) = each(("n", 6), ("p", 4))
+  var player = after(5, each("sddA", "sddAr", "SD")), fresh = Player.new(number)
+  own_try = player.press("")
+  expect player.press(key) == with_question(own_try)
+  expect player.press(each("y", "Y")) == fresh.press("")
+}
+
+test "q goes back to the try and asks, from the rules and the solution too" {
+  var player = after(5, each("sddA", "sddAr"))
+  own_try = player.press("")
+  expect player.press(each("q", "vq", "?q")) == with_question(own_try) and not player.has_quit()
+  _ = player.press("y")
+  expect player.has_quit()
+}
+
+test "with nothing at stake, q and n act at once" {
+  keys = each("w", "su", "sdWASdWSdWSD", "r")
+  expect after(5, "{keys}q").has_quit()
+
+  var player = after(5, keys)
+  expect player.press("n").contains("Net 6:")
+}
+
+test "where there's no net to go to, p and n do nothing and don't ask" {
+  var first = Player.new(1)
+  screen = first.press("dp")
+  expect time_left(screen) == 6 and not screen.contains(question)
+
+  var last = Player.new(Int.max_value())
+  own_try = last.press(player.keys_for(last.app.level.puzzle.solution[..1]))
+  expect last.press("n") == own_try
+}
+
+test "asking cancels a Space, and y does nothing outside the question" {
+  var player = after(5, "sd")
+  own_try = player.press("")
+  expect player.press(each(" nx", " px", " qx", " ?qx", "y", "Y", "nxy")) == own_try
+  expect not player.has_quit()
 }

@@ -19,6 +19,23 @@ test "q quits, and the terminal is put back" {
   expect Stdout.out.contains("Press any key to play.") and Stdout.out.contains("The First Thread")
 }
 
+test "q asks before it ends a try, and y then quits" {
+  run_as_written()
+  Env.arguments = ["--net", "5"]
+  Stdin.after(1s, each("sddA", "sddAv", "sddA?"))
+  Stdin.after(2s, "q")
+  Stdin.after(3s, "y")
+  expect main() == 0 and Stdout.out.contains("Leave this try?")
+}
+
+test "Ctrl-C ends the game at once, even with a try at stake" {
+  run_as_written()
+  Env.arguments = ["--net", "5"]
+  Stdin.after(1s, each("sddA", "sddAv", "sddA?", "sddAn"))
+  Stdin.after(2s, "\x03")
+  expect main() == 130
+}
+
 test "Ctrl-C isn't a success" {
   run_as_written()
   Stdin.after(1s, "\x03")

@@ -23,6 +23,8 @@ pub fn Player.press(edit self, keys: Str) -> Text {
   @frame().text()
 }
 
+pub fn Player.has_quit(self) -> Bool { @session.has_quit() }
+
 pub fn Player.wait(edit self, beats: Int) -> Text {
   for _ in 0..beats {
     @session.advance(scene.beat_time)
