@@ -1,5 +1,6 @@
 // No slip of the finger loses a try.
 import ./catalog { Number }
+import ./game { Game }
 import ./player { Player }
 
 const question = "Leave this try? y leaves, any other key stays."
@@ -124,4 +125,47 @@ test "asking cancels a Space, and y does nothing outside the question" {
   own_try = player.press("")
   expect player.press(each(" nx", " px", " qx", " ?qx", "y", "Y", "nxy")) == own_try
   expect not player.has_quit()
+}
+
+// Every ASCII key but Ctrl-C, and a few of each other kind.
+fn all_keys() -> List<Text> {
+  ascii = List.filled_by(128, code => "{Char(u8(code))}").filter(key => key != "\x03")
+  ascii + ["\x1b[A", "\x1b[1;2C", "\x1b[1;5D", "\x1b[3~", "\x1bOP", "\x1b[Z", "é"]
+}
+
+// Each of these leaves a try at stake on net 5.
+const tries_at_stake: List<Text> = [
+  "sddA",           // going on
+  "sddA ",          // about to gnaw
+  "sddAa",          // refused
+  "sddAr",          // restarted
+  "sddArdr",        // restarted twice
+  "SD",             // lost
+  "sdWASdWSdWSDu",  // a move from winning
+  "sdWASdWSdWSDr",  // restarted after a win
+  "sddA?",          // reading the rules
+  "sddAv",          // watching the solution
+]
+
+// Returns each game that u can bring back, oldest first, and then the one that's being played.
+fn trail(app: App) -> List<Game> { app.history.map(scene => scene.game) + [app.scene.game] }
+
+test "no key but undo takes anything from a try that's at stake" {
+  keys = each(tries_at_stake)
+  before = trail(after(5, keys).app)
+  for key in all_keys().filter(key => not ["u", "U", "\x7f", "\x08"].has(key)) {
+    player = after(5, "{keys}{key}")
+    expect not player.has_quit() and player.app.level.number == 5
+    expect trail(player.app).first_items(before.size) == before
+  }
+}
+
+test "every key but y only closes the question" {
+  (keys, leave) = (each("sddA", "SD"), each("n", "p", "q"))
+  for key in all_keys().filter(key => key.lower_ascii() != "y") {
+    var player = after(5, keys)
+    (own_try, before) = (player.press(""), trail(player.app))
+    expect player.press(leave) == with_question(own_try)
+    expect player.press(key) == own_try and trail(player.app) == before and not player.has_quit()
+  }
 }
