@@ -8,9 +8,6 @@
   the last doves, and loses if any are left behind.
 - **Does a bare scrap lift?** The cords weigh nothing, so a piece with no peg, dove, weight or mouse
   meets the rule as it's written (0 covers 0). It blows away.
-- **Should one key be able to throw away a try?** Here r, n, p and q do, without asking, and undo
-  doesn't bring it back. q does even where the screen says "Press any key". They could ask first, or
-  undo could reach back past r, n and p.
 - **Should keys work while the terminal is too small?** Here they do, so behind "Enlarge to 80x24"
   they close the rules, move the mouse or restart the net unseen. The game could ignore all but q.
 
@@ -23,6 +20,8 @@
 5. I win exactly when every dove has flown, and a dove that has flown never comes back down.
 6. I'm never told that I've lost while the net could still be cleared.
 7. A number always gives the same net, with the same par and time, in later versions too.
+8. Ctrl-C aside, no single key loses a try that's at stake: either I'm asked first, or u brings it
+   back exactly. A try is at stake whenever u has something to take back, unless the net stands won.
 
 ## Other rules
 - The mouse stays on her own knot while she gnaws, and a gnaw goes right through the cord.
@@ -39,5 +38,11 @@
   to the try just as it stood, even a lost or won one, but it never reaches into another net. A
   restart when the net already stands at its start leaves nothing more to take back.
 - Watching the solution leaves the player's own try as it was.
+- The question "Leave this try?" takes the message line, with the net still in view, and cancels a
+  pending Space. y or Y does what was asked, and does nothing at other times. Any other key only
+  closes the question, though Ctrl-Z and Ctrl-L still suspend and redraw as they close it.
+- On the page of rules, and while the solution plays, q with a try at stake goes back to that try
+  and asks.
+- p on net 1 and n on the last net do nothing, and don't ask.
 - Any net can be played without clearing those before it.
 - Ctrl-H counts as Backspace and Ctrl-J as Enter, since some terminals send those keys that way.

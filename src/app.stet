@@ -9,8 +9,11 @@ pub data Replay { scene: Scene, moves_made: Size = 0 }
 
 const beats_per_replayed_move = 6
 
+// Where the player goes on leaving a try.
+pub type Exit = quit | to_net(Number)
+
 // The player's own attempt waits, unchanged, while anything else is shown.
-pub type Mode = playing | reading_help | watching(Replay)
+pub type Mode = playing | reading_help | watching(Replay) | asking(Exit)
 
 pub type App {
   pub readonly level: Level,
@@ -23,6 +26,7 @@ pub type App {
   pub readonly has_teeth_bared: Bool = false,
   // Why the last move wasn't made.
   pub readonly refusal: Refusal? = none,
+  pub readonly has_quit: Bool = false,
 }
 
 pub fn App.new(number: Number) -> App {
@@ -40,7 +44,33 @@ pub fn App.restart(edit self) {
 // Goes forward or back by this many nets, if there's one there.
 pub fn App.skip(edit self, step: Int) {
   if @level.number.checked_add(step) is some(target) and Number.of(target) is some(number) {
-    self = App.new(number)
+    @leave(:to_net(number))
+  }
+}
+
+pub fn App.has_try_at_stake(self) -> Bool {
+  not @history.is_empty() and @scene.game.ending() != :cleared
+}
+
+// Asks first if a try is at stake.
+pub fn App.leave(edit self, exit: Exit) {
+  if @has_try_at_stake() {
+    @mode = :asking(exit)
+    @has_teeth_bared = false
+  } else {
+    @go(exit)
+  }
+}
+
+pub fn App.answer(edit self, is_yes: Bool) {
+  :asking(exit) = @mode else return
+  if is_yes { @go(exit) } else { @resume() }
+}
+
+fn App.go(edit self, exit: Exit) {
+  match exit {
+    :quit => @has_quit = true
+    :to_net(number) => self = App.new(number)
   }
 }
 

@@ -46,6 +46,7 @@ pub fn draw(edit stage: Frame, app: App) {
     draw_advice(edit stage, app)
   }
 
+  if app.mode is :asking(_) { draw_question(edit stage) }
   board.draw_legend(edit stage, legend_row)
   paint.centered(edit stage, keys_row, keys, paint.faint)
 }
@@ -108,6 +109,17 @@ fn draw_ending(edit stage: Frame, app: App, ending: Ending) {
       paint.plain,
     )
   }
+}
+
+// It takes the place of whatever message is there.
+fn draw_question(edit stage: Frame) {
+  stage.put_frame(0, message_row, paint.blank((paint.columns, 1)))
+  paint.centered(
+    edit stage,
+    message_row,
+    "Leave this try? y leaves, any other key stays.",
+    paint.alarm,
+  )
 }
 
 fn draw_advice(edit stage: Frame, app: App) {

@@ -32,17 +32,23 @@ fn handle(edit app: App, event: Event) -> Bool {
     :key(other, :shift) => (other, true)
     :key(:char('h'), :ctrl) => (Key.backspace, false)  // as some terminals send it
     :key(:char('j'), :ctrl) => (Key.enter, false)      // as tmux sends the keypad's
-    else => return false
+    else => {
+      app.answer(is_yes: false)  // Even these close the question.
+      return false
+    }
   }
 
-  if key == :char('q') {
-    ui.quit()
+  if app.mode is :asking(_) {
+    app.answer(is_yes: key == :char('y'))
+  } else if key == :char('q') {
+    app.leave(:quit)
   } else if app.mode is :playing {
     play(edit app, key, is_shifted)
   } else {
     app.resume()
   }
 
+  if app.has_quit { ui.quit() }
   true
 }
 

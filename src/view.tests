@@ -100,8 +100,8 @@ test "u takes back a move, even one that lost, and r takes back all of them" {
   expect screen_after(4, each("u", "dDuuu", "dDr", "dD\r")) == screen_after(4, "")
 }
 
-test "Enter goes on after a win, and n and p change nets at any time" {
-  expect screen_after(1, each("ddD\r", "dn", "nnp", "pn")) == screen_after(2, "")
+test "Enter goes on after a win, and n and p change nets whether or not it has been cleared" {
+  expect screen_after(1, each("ddD\r", "dny", "nnp", "pn")) == screen_after(2, "")
   expect screen_after(1, "d\r") == screen_after(1, "d")
 }
 
@@ -139,7 +139,7 @@ test "? shows the rules and keys, and the key that closes them does nothing else
 }
 
 test "no keys crash the game or leave it without a screen" (number: u8, choices: List<u8>) {
-  keys = "wasdWASDwasdWASD urnpv?\r"
+  keys = "wasdWASDwasdWASD urnpyv?\r"
   var player = Player.new(number % 12 + 1)
   for choice in choices.first_items(60) {
     _ = player.press("{Char(keys[choice % keys.size])}")
@@ -153,7 +153,7 @@ test "what the mouse stands on is drawn below her, and nowhere else" {
 }
 
 test "a number gives the same net however it's reached" {
-  (start, keys) = each((8, "n"), (10, "p"), (9, "dSnnpp"), (9, "dSvxr"))
+  (start, keys) = each((8, "n"), (10, "p"), (9, "dSnynpp"), (9, "dSvxr"))
   expect screen_after(start, keys) == screen_after(9, "")
 }
 
