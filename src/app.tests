@@ -169,3 +169,30 @@ test "every key but y only closes the question" {
     expect player.press(key) == own_try and trail(player.app) == before and not player.has_quit()
   }
 }
+
+// Shrinks the terminal, types these keys, and returns the screen once it's enlarged again.
+fn Player.press_unseen(edit self, keys: Str, size: (Int, Int) = (60, 20)) -> Text {
+  @resize(size)
+  _ = @press(keys)
+  @resize((80, 24))
+  @press("")
+}
+
+test "keys do nothing while the terminal is too small, and aren't kept for later" {
+  var player = after(5, "sddA")
+  own_try = player.press("")
+  expect player.press_unseen(each("d", "drnyq")) == own_try and not player.has_quit()
+}
+
+test "q quits a terminal that's too small if no try is at stake" {
+  var player = after(5, each("", "?", "v", "su", "sdWASdWSdWSD"))
+  _ = player.press_unseen("q")
+  expect player.has_quit()
+}
+
+test "the question can't be answered while the terminal is too small" {
+  var player = after(5, "sddAq")
+  expect player.press_unseen("y").contains(question) and not player.has_quit()
+  _ = player.press("y")
+  expect player.has_quit()
+}

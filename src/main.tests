@@ -36,6 +36,16 @@ test "Ctrl-C ends the game at once, even with a try at stake" {
   expect main() == 130
 }
 
+test "q doesn't end a try while the terminal is too small, but Ctrl-C does" {
+  run_as_written()
+  Env.arguments = ["--net", "5"]
+  Stdin.after(1s, "sddA")
+  Terminal.after(2s, columns: 60, rows: 20)
+  Stdin.after(3s, "qy")
+  Stdin.after(4s, "\x03")
+  expect main() == 130 and Stdout.out.contains("Enlarge to 80x24")
+}
+
 test "Ctrl-C isn't a success" {
   run_as_written()
   Stdin.after(1s, "\x03")

@@ -23,6 +23,9 @@ pub fn Player.press(edit self, keys: Str) -> Text {
   @frame().text()
 }
 
+// The screen isn't drawn until the next call, so keys can arrive right behind the new size.
+pub fn Player.resize(edit self, size: (Int, Int)) { @session.resize(size) }
+
 pub fn Player.has_quit(self) -> Bool { @session.has_quit() }
 
 pub fn Player.wait(edit self, beats: Int) -> Text {
