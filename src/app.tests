@@ -196,3 +196,29 @@ test "the question can't be answered while the terminal is too small" {
   _ = player.press("y")
   expect player.has_quit()
 }
+
+// All that a key could change.
+fn Player.state(self) -> (Number, List<Game>, Mode, Bool, Refusal?) {
+  (@app.level.number, trail(@app), @app.mode, @app.has_teeth_bared, @app.refusal)
+}
+
+test "no key changes anything on any screen that's hidden, and only q with nothing at stake quits" {
+  at_stake = tries_at_stake + ["sddAn", "sddAq"]
+  keys = each(at_stake + ["", " ", "w", "?", "v", "sdWASdWSdWSD"])
+  size = each((79, 24), (80, 23), (1, 1))
+  start = after(5, keys)
+  for key in all_keys() {
+    var player = Player.new(1)
+    player.app = start.app
+    _ = player.press_unseen(key, size)
+    expect player.state() == start.state()
+    expect player.has_quit() == (key.lower_ascii() == "q" and not at_stake.has(keys))
+  }
+}
+
+test "keys work exactly when the net can be seen" {
+  var player = Player.new(5, (each(79..=81), each(23..=25)))
+  is_hidden = player.press("d").contains("Enlarge")
+  player.resize((80, 24))
+  expect time_left(player.press("d")) == if is_hidden { 31 } else { 30 }
+}
