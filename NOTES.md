@@ -8,8 +8,6 @@
   the last doves, and loses if any are left behind.
 - **Does a bare scrap lift?** The cords weigh nothing, so a piece with no peg, dove, weight or mouse
   meets the rule as it's written (0 covers 0). It blows away.
-- **Should keys work while the terminal is too small?** Here they do, so behind "Enlarge to 80x24"
-  they close the rules, move the mouse or restart the net unseen. The game could ignore all but q.
 
 ## Rules that must always hold
 1. A piece lifts exactly when it has no peg and its doves' combined strength covers its weight,
@@ -22,6 +20,7 @@
 7. A number always gives the same net, with the same par and time, in later versions too.
 8. Ctrl-C aside, no single key loses a try that's at stake: either I'm asked first, or u brings it
    back exactly. A try is at stake whenever u has something to take back, unless the net stands won.
+9. Nothing that I type while the game is hidden changes my try.
 
 ## Other rules
 - The mouse stays on her own knot while she gnaws, and a gnaw goes right through the cord.
@@ -44,5 +43,8 @@
 - On the page of rules, and while the solution plays, q with a try at stake goes back to that try
   and asks.
 - p on net 1 and n on the last net do nothing, and don't ask.
+- While "Enlarge to 80x24" shows, keys do nothing and aren't kept for later, except Ctrl-C, Ctrl-Z,
+  and q when no try is at stake. The page of rules, an open question or a pending Space is still
+  there afterwards. A solution that's being watched plays on meanwhile.
 - Any net can be played without clearing those before it.
 - Ctrl-H counts as Backspace and Ctrl-J as Enter, since some terminals send those keys that way.

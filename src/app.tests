@@ -205,7 +205,7 @@ fn Player.state(self) -> (Number, List<Game>, Mode, Bool, Refusal?) {
 test "no key changes anything on any screen that's hidden, and only q with nothing at stake quits" {
   at_stake = tries_at_stake + ["sddAn", "sddAq"]
   keys = each(at_stake + ["", " ", "w", "?", "v", "sdWASdWSdWSD"])
-  size = each((79, 24), (80, 23), (1, 1))
+  size = each((79, 24), (80, 23), (0, 0))
   start = after(5, keys)
   for key in all_keys() {
     var player = Player.new(1)

@@ -11,9 +11,12 @@ import ./status
 
 // This runs again after every key or timer, so the state only changes inside a handler.
 pub fn show(edit app: App) {
-  ui.intercept_keys(event => handle(edit app, event))
   if ui.every("beat", scene.beat_time) { app.beat() }
-  ui.canvas((edit frame) => draw(edit frame, app))
+  ui.with_size((columns, rows) => {
+    is_hidden = columns < paint.columns or rows < paint.rows
+    ui.intercept_keys(event => handle(edit app, event, is_hidden))
+    ui.canvas((edit frame) => draw(edit frame, app, is_hidden))
+  })
 }
 
 table direction_of(key: Key) -> Direction? {
@@ -24,21 +27,28 @@ table direction_of(key: Key) -> Direction? {
   else                               => none
 }
 
-// Returns false for Ctrl keys that the game has no use for, so Ctrl-C and Ctrl-Z work as usual.
-fn handle(edit app: App, event: Event) -> Bool {
-  (key, is_shifted) = match event {
+// Returns the key with its letter in lower case, and whether Shift was held.
+fn key_of(event: Event) -> (Key, Bool)? {
+  match event {
     :key(:char(letter), :plain) => (Key.char(letter.lower_ascii()), letter is 'A'..='Z')
     :key(other, :plain) => (other, false)
     :key(other, :shift) => (other, true)
     :key(:char('h'), :ctrl) => (Key.backspace, false)  // as some terminals send it
     :key(:char('j'), :ctrl) => (Key.enter, false)      // as tmux sends the keypad's
-    else => {
-      app.answer(is_yes: false)  // Even these close the question.
-      return false
-    }
+    else => none
+  }
+}
+
+// Returns false for Ctrl keys that the game has no use for, so Ctrl-C and Ctrl-Z work as usual.
+fn handle(edit app: App, event: Event, is_hidden: Bool) -> Bool {
+  (key, is_shifted) = key_of(event) else {
+    if not is_hidden { app.answer(is_yes: false) }  // Even these close the question.
+    return false
   }
 
-  if app.mode is :asking(_) {
+  if is_hidden {
+    if key == :char('q') and not app.has_try_at_stake() { app.leave(:quit) }
+  } else if app.mode is :asking(_) {
     app.answer(is_yes: key == :char('y'))
   } else if key == :char('q') {
     app.leave(:quit)
@@ -66,9 +76,9 @@ fn play(edit app: App, key: Key, is_shifted: Bool) {
   }
 }
 
-fn draw(edit screen: Frame, app: App) {
+fn draw(edit screen: Frame, app: App, is_hidden: Bool) {
   screen.put_frame(0, 0, paint.blank((screen.columns, screen.rows)))
-  if screen.columns < paint.columns or screen.rows < paint.rows {
+  if is_hidden {
     paint.centered(
       edit screen,
       screen.rows / 2,
