@@ -79,3 +79,9 @@ test "the cords that the mouse can't reach are faint, and no others" {
   expect faint_cords(6, "") == ""
   expect faint_cords(6, "A") == "┄┄┄┄┄┄"
 }
+
+test "crumbs don't hide the tangled dove's weight" {
+  var player = Player.new(5)
+  expect player.press("sddA").contains(`(3)`)
+  for _ in 0..10 { expect player.wait(1).contains(`(3)`) }
+}
