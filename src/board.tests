@@ -1,6 +1,8 @@
 // The board is read back from the screen, and compared with the model.
 import ./catalog { Number }
+import ./game { Move }
 import ./model { Load, Model, Place }
+import ./net { Direction }
 import ./player { Player, keys_for }
 import ./reader
 
@@ -84,4 +86,43 @@ test "crumbs don't hide the tangled dove's weight" {
   var player = Player.new(5)
   expect player.press("sddA").contains(`(3)`)
   for _ in 0..10 { expect player.wait(1).contains(`(3)`) }
+}
+
+// Returns the column and row of each cell of the board that has one of these styles.
+fn cells_in(scene: Scene, styles: [Style]) -> List<(Int, Int)> {
+  var frame = paint.blank((paint.columns, paint.rows)), cells = List<(Int, Int)>()
+  draw(edit frame, scene, has_teeth_bared: false)
+  for y, row in frame.runs() {
+    var x = 0
+    for run in row {
+      end = x + run.text.char_count()
+      if styles.has(run.style) {
+        for column in x..end { cells.push((column, y)) }
+      }
+
+      x = end
+    }
+  }
+
+  cells
+}
+
+test "whichever cord is gnawed, crumbs show, and cover no dove, weight, peg or mouse" {
+  whole = catalog.level(each(1..=26)).puzzle.start.net
+  figures = [paint.dove, paint.weight, paint.peg, paint.mouse]
+  for knot in 0..whole.knots.size {
+    start = Scene.new(Game.new(whole, knot, 10))
+    uncovered = cells_in(start, figures)
+    for direction in Direction.all.filter(way => whole.cord_toward(knot, way) is not none) {
+      var scene = copy start
+      scene.play(Move { action: :gnaw, direction })
+
+      // Crumbs have three shapes, and what lifts is still on the ground for that long.
+      for _ in 0..3 {
+        expect cells_in(scene, figures) == uncovered
+        expect not cells_in(scene, [paint.notice]).is_empty()
+        scene.beat()
+      }
+    }
+  }
 }
