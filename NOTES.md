@@ -46,5 +46,6 @@
 - While "Enlarge to 80x24" shows, keys do nothing and aren't kept for later, except Ctrl-C, Ctrl-Z,
   and q when no try is at stake. The page of rules, an open question or a pending Space is still
   there afterwards. A solution that's being watched plays on meanwhile.
+- Crumbs never cover any part of a dove, a weight, a peg or the mouse.
 - Any net can be played without clearing those before it.
 - Ctrl-H counts as Backspace and Ctrl-J as Enter, since some terminals send those keys that way.

@@ -49,7 +49,7 @@ pub fn draw(edit frame: Frame, scene: Scene, has_teeth_bared: Bool) {
 fn draw_grounded(edit frame: Frame, origin: Origin, scene: Scene, has_teeth_bared: Bool) {
   game = scene.game
   survey = game.survey()
-  draw_part(edit frame, origin, game, knot => {
+  looks: List<Look?> = List.filled_by(survey.size, knot => {
     if survey[knot].lifts() { return none }
     Look {
       is_faint: not survey[knot].has_mouse,
@@ -57,10 +57,13 @@ fn draw_grounded(edit frame: Frame, origin: Origin, scene: Scene, has_teeth_bare
     }
   })
 
+  // Crumbs go over the cords, but under the knots and the mouse.
+  draw_cords(edit frame, origin, game.net, looks)
   if scene.gnawed is some(cord) {
     draw_crumbs(edit frame, origin, game.net, game.net.cords[cord], scene.beats)
   }
 
+  draw_knots(edit frame, origin, game, looks)
   if not survey[game.mouse].lifts() {
     style = if has_teeth_bared { paint.fierce_mouse } else { paint.mouse }
     draw_mouse(edit frame, origin, game.net.knots[game.mouse], scene.faces_left, style)
@@ -71,7 +74,9 @@ fn draw_flight(edit frame: Frame, ground: Origin, flight: Flight, faces_left: Bo
   game = flight.game
   origin = Origin { ..ground, y: ground.y - flight.height() }
   look = Look { is_faint: false, has_wings_down: flight.age / 2 % 2 == 1 }
-  draw_part(edit frame, origin, game, knot => if flight.is_aboard[knot] { look } else { none })
+  looks: List<Look?> = flight.is_aboard.map(is_aboard => if is_aboard { look } else { none })
+  draw_cords(edit frame, origin, game.net, looks)
+  draw_knots(edit frame, origin, game, looks)
   if flight.is_aboard[game.mouse] {
     draw_mouse(edit frame, origin, game.net.knots[game.mouse], faces_left, paint.mouse)
   }
@@ -79,21 +84,23 @@ fn draw_flight(edit frame: Frame, ground: Origin, flight: Flight, faces_left: Bo
 
 data Look { is_faint: Bool, has_wings_down: Bool }
 
-// Draws each knot that has a look, and its cords.
-fn draw_part(edit frame: Frame, origin: Origin, game: Game, look_of: fn(Size) -> Look?) {
-  net = game.net
+// Draws the cords of each knot that has a look.
+fn draw_cords(edit frame: Frame, origin: Origin, net: Net, looks: [Look?]) {
   for cord in net.cords {
     (from, to) = (origin.place(net.knots[cord.from]), origin.place(net.knots[cord.to]))
     if cord.is_cut {
-      if look_of(cord.from) is not none { draw_frayed_end(edit frame, from, toward: to) }
-      if look_of(cord.to) is not none { draw_frayed_end(edit frame, to, toward: from) }
-    } else if look_of(cord.from) is some(look) {
+      if looks[cord.from] is not none { draw_frayed_end(edit frame, from, toward: to) }
+      if looks[cord.to] is not none { draw_frayed_end(edit frame, to, toward: from) }
+    } else if looks[cord.from] is some(look) {
       draw_cord(edit frame, from, to, cord.thickness, look.is_faint)
     }
   }
+}
 
-  for at, knot in net.knots {
-    look = look_of(at) else continue
+// Draws each knot that has a look, and what's on it.
+fn draw_knots(edit frame: Frame, origin: Origin, game: Game, looks: [Look?]) {
+  for at, knot in game.net.knots {
+    look = looks[at] else continue
     (x, y) = origin.place(knot)
     frame.put(x, y, "•", if look.is_faint { paint.faint } else { paint.twine })
     if at != game.mouse { draw_load(edit frame, x - 1, y, knot, look.has_wings_down) }
