@@ -1,13 +1,7 @@
 # Notes
 
 ## Open questions
-- **Does the fowler walk while the player thinks?** The spec doesn't say. Here he doesn't: time
-  passes only when the mouse runs or gnaws, so "can be cleared in the time given" doesn't depend on
-  how fast anyone types.
-- **What if the mouse is aboard a piece that lifts?** She flies off with it. That wins if it holds
-  the last doves, and loses if any are left behind.
-- **Does a bare scrap lift?** The cords weigh nothing, so a piece with no peg, dove, weight or mouse
-  meets the rule as it's written (0 covers 0). It blows away.
+None.
 
 ## Rules that must always hold
 1. A piece lifts exactly when it has no peg and its doves' combined strength covers its weight,
@@ -23,6 +17,10 @@
 9. Nothing that I type while the game is hidden changes my try.
 
 ## Other rules
+- The fowler walks only when the mouse runs or gnaws, and never while the player thinks.
+- If the mouse is aboard a piece that lifts, she flies off with it. That wins if it holds the last
+  doves, and loses if any are left behind.
+- The cords weigh nothing, so a scrap with no peg, dove, weight or mouse blows away.
 - The mouse stays on her own knot while she gnaws, and a gnaw goes right through the cord.
 - A gnaw that needs more time than is left is refused. Freeing the last dove on the last tick wins.
 - A game is lost at once if she's carried off, loses her way to a trapped dove, leaves doves that
