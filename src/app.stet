@@ -52,6 +52,17 @@ pub fn App.has_try_at_stake(self) -> Bool {
   not @history.is_empty() and @scene.game.ending() != :cleared
 }
 
+// Whether the earlier try is still being played, or is what the next undo brings back. Either way,
+// all that could be taken back from it still can.
+pub spec fn App.holds_try_of(self, earlier: App) -> Bool {
+  steps = earlier.history.size
+  is_untouched = @scene.game == earlier.scene.game and identical(@history, earlier.history)
+  is_one_undo_away = @history.size == steps + 1
+    and identical(@history[..steps], earlier.history[..])
+    and identical(@history[steps].game, earlier.scene.game)
+  identical(@level, earlier.level) and (is_untouched or is_one_undo_away)
+}
+
 // Asks first if a try is at stake.
 pub fn App.leave(edit self, exit: Exit) {
   if @has_try_at_stake() {
@@ -102,6 +113,14 @@ fn App.play(edit self, move: Move) {
 }
 
 pub fn App.undo(edit self) {
+  claim identical(@level, old @level)
+  claim if (old @history).last() is some(earlier) {
+    identical(@scene, earlier.value)
+      and identical(@history[..], (old @history)[..old @history.size - 1])
+  } else {
+    identical(@scene, old @scene) and @history.is_empty()
+  }
+
   @has_teeth_bared = false
   @refusal = none
   if @history.pop() is some(earlier) { @scene = earlier.value }

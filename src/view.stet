@@ -41,6 +41,23 @@ fn key_of(event: Event) -> (Key, Bool)? {
 
 // Returns false for Ctrl keys that the game has no use for, so Ctrl-C and Ctrl-Z work as usual.
 fn handle(edit app: App, event: Event, is_hidden: Bool) -> Bool {
+  spec pressed = key_of(event)?.0
+  spec is_undo = pressed == :char('u') or pressed == :backspace
+  spec is_yes = (old app).mode is :asking(_) and pressed == :char('y')
+  spec is_at_stake = (old app).history.size > 0 and not (old app).scene.game.has_freed_every_dove()
+
+  // No single key loses a try that's at stake.
+  claim if is_at_stake and not is_undo and not is_yes {
+    app.holds_try_of(old app) and app.has_quit == (old app).has_quit
+  }
+
+  claim if is_at_stake and not is_yes and not (old app).has_quit { ui.quit never called }
+
+  // While the game is hidden, no key changes anything, except that q quits with nothing at stake.
+  claim if is_hidden {
+    if pressed == :char('q') and not is_at_stake { app.has_quit } else { identical(app, old app) }
+  }
+
   (key, is_shifted) = key_of(event) else {
     if not is_hidden { app.answer(is_yes: false) }  // Even these close the question.
     return false
