@@ -49,7 +49,22 @@ fn main() {
     wait_for(terminal, edit screen, part)
   }
 
-  terminal.add("q".bytes)
+  // Undo reaches back through 2,000 restarts, to the only try that took two steps.
+  terminal.add("dar".bytes)
+  for keys in ["dr", "uu"] {
+    for _ in 0..10 {
+      // Opening the rules shows that these keys have all been read.
+      terminal.add("{keys.repeat(200)}?".bytes)
+      wait_for(terminal, edit screen, "Press any key to play.")
+      terminal.add("x".bytes)
+      wait_for(terminal, edit screen, "time 104")
+    }
+  }
+
+  terminal.add("uq".bytes)
+  wait_for(terminal, edit screen, "Leave this try?")
+  wait_for(terminal, edit screen, "time 102")
+  terminal.add("y".bytes)
 
   // Read to the end, since it can't end while the terminal's buffer is full.
   while tasks.limit_waits(10s, () => terminal.next()) is not none {}
