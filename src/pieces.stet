@@ -75,6 +75,7 @@ fn add_up(net: Net, labels: [Size], mouse: Size, knot: Size) -> Piece {
   label = labels[knot]
   var pegs = 0, strength = 0, weight = 0
   for at, member in net.knots {
+    // Each total covers the piece's knots before this one.
     invariant pegs == piece_total(net, knot, at, each => if each.is_pegged { 1 } else { 0 })
 
     // A knot with no dove adds 0.
