@@ -13,8 +13,12 @@ None.
 6. I'm never told that I've lost while the net could still be cleared.
 7. A number always gives the same net, with the same par and time, in later versions too.
 8. Ctrl-C aside, no single key loses a try that's at stake: either I'm asked first, or u brings it
-   back exactly. A try is at stake whenever u has something to take back, unless the net stands won.
+   back exactly. A try is unfinished when u has something to take back and the net isn't won. It's
+   at stake when it's unfinished, and either isn't saved or "Not saving" shows.
 9. Nothing that I type while the game is hidden changes my try.
+10. My best on a net never gets worse, and is always a time in which I really cleared it.
+11. Leaving a saved try and coming back changes nothing in it.
+12. However the game is stopped, what's saved still opens.
 
 ## Other rules
 - The fowler walks only when the mouse runs or gnaws, and never while the player thinks.
@@ -38,12 +42,35 @@ None.
 - The question "Leave this try?" takes the message line, with the net still in view, and cancels a
   pending Space. y or Y does what was asked, and does nothing at other times. Any other key only
   closes the question, though Ctrl-Z and Ctrl-L still suspend and redraw as they close it.
-- On the page of rules, and while the solution plays, q with a try at stake goes back to that try
-  and asks.
+- On the page of rules, in the list of nets and while the solution plays, q with a try at stake goes
+  back to that try and asks. So does Enter on another net in the list.
+- y gives up only what isn't saved. Coming back finds that net's try as it was last saved, if it was.
 - p on net 1 and n on the last net do nothing, and don't ask.
 - While "Enlarge to 80x24" shows, keys do nothing and aren't kept for later, except Ctrl-C, Ctrl-Z,
-  and q when no try is at stake. The page of rules, an open question or a pending Space is still
-  there afterwards. A solution that's being watched plays on meanwhile.
+  and q when no try is at stake. The page of rules, the list, an open question or a pending Space is
+  still there afterwards. A solution that's being watched plays on meanwhile.
 - Crumbs never cover any part of a dove, a weight, a peg or the mouse.
 - Any net can be played without clearing those before it.
 - Ctrl-H counts as Backspace and Ctrl-J as Enter, since some terminals send those keys that way.
+- A try comes back with all that u could take back, even if it's lost. A net that was left standing
+  won opens afresh. A pending Space and the reason for a refused move aren't part of a try.
+- A best counts from the moment of the win. Undo, a restart, a slower win and watching the solution
+  never change it. The title line shows it, and leaves out the net's name if both don't fit.
+- A win says "New best!" if it was the first or a quicker one, and otherwise "Your best is 22." A win
+  that u brings back says "New best!" again, unless it has been beaten since.
+- In the list, up and down move the mark by one, and left and right by ten, with or without Shift,
+  stopping at the ends. A net is "waiting" if its try is unfinished. Opening the list cancels a
+  pending Space.
+- The game saves as soon as it opens, so the page of rules only comes up by itself once.
+- Quitting or Ctrl-C loses nothing, and being killed loses the last second at most. Moves never wait
+  for the disk, but n, p, q, Enter and Ctrl-Z do, so that a write that fails is known in time to ask.
+- A write that fails is tried again at the next move, undo, restart or change of net, and on leaving.
+  Once one works, "Not saving" goes, and the bests that were won meanwhile are saved too.
+- If what's saved is damaged, can't be read, or holds moves that the rules don't allow, the game
+  starts as new, never saves, and leaves the folder untouched.
+- A second game on a folder that's in use starts from what's saved, but never saves, even once the
+  first has ended. Nor does a game that finds that another has saved there since it started.
+- A game that can't save prints why as it ends, with the folder, and then the line about `--net`,
+  even on net 1. A game that can save prints nothing.
+- With 500 nets cleared and a try of 2,000 steps, starting and opening the list each take under a
+  second, and keys don't lag.
