@@ -20,7 +20,7 @@ fn with_question(screen: Str) -> Text {
   lines.join("\n")
 }
 
-fn time_left(screen: Str) -> Int? { (try screen.lines()[1].cut_text("# time ").1).to_int() }
+fn time_left(screen: Str) -> Int? { (try screen.lines()[1].cut_text(" time ").1).to_int() }
 
 test "u takes back a restart, and then the moves before it" {
   var player = Player.new(5)

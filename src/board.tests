@@ -63,7 +63,7 @@ test "a solution that's watched is shown on the whole net, whatever the player h
   for move in puzzle.solution { expect last.play(move) }
   screen = player.wait(6 * puzzle.solution.size + 20)
   expect_board(screen, corner, whole, last)
-  expect screen.lines()[1].ends_with("# time {last.ticks}")
+  expect screen.lines()[1].ends_with(" time {last.ticks}")
   expect screen.contains("Here's one way, in {whole.ticks - last.ticks}.")
 }
 

@@ -67,7 +67,7 @@ fn draw_fowler(edit stage: Frame, scene: Scene, ticks_given: Size) {
   ahead = ((path_end - path_start) * (ticks_left + scene.fowler_lag)).ceil_div(ticks_given)
   stage.put(path_end - ahead, path_row, "FOWLER►", style)
   stage.put(path_end - ahead + 7, path_row, "·".repeat(ahead), paint.faint)
-  stage.put(path_end + 7, path_row, "# time {ticks_left}", style)
+  stage.put(path_end + 7, path_row, " time {ticks_left}", style)
 }
 
 // Shows the sums that decide whether the mouse's piece lifts.

@@ -55,7 +55,7 @@ fn Attempt.expect_screen(edit self, keys: Str, advice: Str) {
 
   // The fowler has 60 columns to walk, and only arrives when the time is up.
   ahead = (60 * @now().ticks).ceil_div(@history[0].ticks)
-  expect screen.lines()[1].trim() == "FOWLER►{"·".repeat(ahead)}# time {@now().ticks}"
+  expect screen.lines()[1].trim() == "FOWLER►{"·".repeat(ahead)} time {@now().ticks}"
 }
 
 fn Attempt.expect_status(self, lines: [Str], advice: Str) {
@@ -63,7 +63,7 @@ fn Attempt.expect_status(self, lines: [Str], advice: Str) {
   trapped = now.spots.count((_, load) => load.strength > 0)
   freed = whole.spots.count((_, load) => load.strength > 0) - trapped
   expect lines[0].ends_with("freed {" v".repeat(freed)}{" ·".repeat(trapped)}")
-  expect lines[1].ends_with("# time {now.ticks}")
+  expect lines[1].ends_with(" time {now.ticks}")
 
   ending = now.ending() else {
     expect lines[20].trim() == sums(now) and lines[21].trim() == advice
