@@ -1,4 +1,5 @@
 // The state of the interface, and what the player can do to it.
+import ./attempt { Attempt }
 import ./catalog { Level, Number }
 import ./game { Move, Refusal }
 import ./net { Direction }
@@ -18,10 +19,7 @@ pub type Mode = playing | reading_help | watching(Replay) | asking(Exit)
 pub type App {
   pub readonly level: Level,
   pub readonly mode: Mode = :playing,
-  pub readonly scene: Scene,
-  // The scene as it was before each move or restart. It can grow without limit, and the App is
-  // copied at every key and beat, so the copies share these.
-  pub readonly history: List<Frozen<Scene>> = [],
+  pub readonly attempt: Attempt,
   // Whether the next direction gnaws instead of running.
   pub readonly has_teeth_bared: Bool = false,
   // Why the last move wasn't made.
@@ -31,14 +29,13 @@ pub type App {
 
 pub fn App.new(number: Number) -> App {
   level = catalog.level(number)
-  App { scene: Scene.new(level.puzzle.start), level }
+  App { attempt: Attempt.new(level.puzzle.start), level }
 }
 
 pub fn App.restart(edit self) {
   @has_teeth_bared = false
   @refusal = none
-  if @scene.game != @level.puzzle.start { @history.push(Frozen.of(@scene.at_rest())) }
-  @scene = Scene.new(@level.puzzle.start)
+  @attempt.restart()
 }
 
 // Goes forward or back by this many nets, if there's one there.
@@ -48,18 +45,17 @@ pub fn App.skip(edit self, step: Int) {
   }
 }
 
-pub fn App.has_try_at_stake(self) -> Bool {
-  not @history.is_empty() and @scene.game.ending() != :cleared
-}
+pub fn App.has_try_at_stake(self) -> Bool { @attempt.is_unfinished() }
 
 // Whether the earlier try is still being played, or is what the next undo brings back. Either way,
 // all that could be taken back from it still can.
 pub spec fn App.holds_try_of(self, earlier: App) -> Bool {
-  steps = earlier.history.size
-  is_untouched = @scene.game == earlier.scene.game and identical(@history, earlier.history)
-  is_one_undo_away = @history.size == steps + 1
-    and identical(@history[..steps], earlier.history[..])
-    and identical(@history[steps].game, earlier.scene.game)
+  (now, was) = (@attempt, earlier.attempt)
+  steps = was.history.size
+  is_untouched = now.scene.game == was.scene.game and identical(now.history, was.history)
+  is_one_undo_away = now.history.size == steps + 1
+    and identical(now.history[..steps], was.history[..])
+    and identical(now.history[steps].game, was.scene.game)
   identical(@level, earlier.level) and (is_untouched or is_one_undo_away)
 }
 
@@ -87,7 +83,7 @@ fn App.go(edit self, exit: Exit) {
 
 // Goes on from a game that has ended: to the next net after a win, and to another try after a loss.
 pub fn App.carry_on(edit self) {
-  ending = @scene.game.ending() else return
+  ending = @attempt.scene.game.ending() else return
   if ending is :cleared { @skip(1) } else { @restart() }
 }
 
@@ -103,27 +99,21 @@ pub fn App.steer(edit self, direction: Direction, is_shifted: Bool) {
 fn App.play(edit self, move: Move) {
   @has_teeth_bared = false
   @refusal = none
-  before = @scene.at_rest()
-  @scene.play(move) catch refusal {
-    @refusal = refusal
-    return
-  }
-
-  @history.push(Frozen.of(before))
+  @attempt.play(move) catch refusal { @refusal = refusal }
 }
 
 pub fn App.undo(edit self) {
   claim identical(@level, old @level)
-  claim if (old @history).last() is some(earlier) {
-    identical(@scene, earlier.value)
-      and identical(@history[..], (old @history)[..old @history.size - 1])
+  claim if (old @attempt.history).last() is some(earlier) {
+    identical(@attempt.scene, earlier.value)
+      and identical(@attempt.history[..], (old @attempt.history)[..old @attempt.history.size - 1])
   } else {
-    identical(@scene, old @scene) and @history.is_empty()
+    identical(@attempt.scene, old @attempt.scene) and @attempt.history.is_empty()
   }
 
   @has_teeth_bared = false
   @refusal = none
-  if @history.pop() is some(earlier) { @scene = earlier.value }
+  @attempt.undo()
 }
 
 pub fn App.watch_solution(edit self) {
@@ -135,11 +125,11 @@ pub fn App.open_help(edit self) { @mode = :reading_help }
 pub fn App.resume(edit self) { @mode = :playing }
 
 pub fn App.shown_scene(self) -> read Scene {
-  if @mode is :watching(replay) { replay.scene } else { @scene }
+  if @mode is :watching(replay) { replay.scene } else { @attempt.scene }
 }
 
 pub fn App.beat(edit self) {
-  @scene.beat()
+  @attempt.beat()
   if edit @mode is :watching(replay) { replay.beat(@level.puzzle.solution) }
 }
 

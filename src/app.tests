@@ -148,7 +148,9 @@ const tries_at_stake: List<Text> = [
 ]
 
 // Returns each game that u can bring back, oldest first, and then the one that's being played.
-fn trail(app: App) -> List<Game> { app.history.map(scene => scene.game) + [app.scene.game] }
+fn trail(app: App) -> List<Game> {
+  app.attempt.history.map(scene => scene.game) + [app.attempt.scene.game]
+}
 
 test "no key but undo takes anything from a try that's at stake" {
   keys = each(tries_at_stake)

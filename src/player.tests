@@ -39,9 +39,9 @@ pub fn Player.wait(edit self, beats: Int) -> Text {
 
 // Returns the screen once the animations have ended, without drawing those in between.
 pub fn Player.settle(edit self) -> Text {
-  while @app.scene.fowler_lag > 0
-      or @app.scene.gnawed is not none
-      or not @app.scene.flights.is_empty() {
+  while @app.attempt.scene.fowler_lag > 0
+      or @app.attempt.scene.gnawed is not none
+      or not @app.attempt.scene.flights.is_empty() {
     @app.beat()
   }
 

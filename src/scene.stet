@@ -51,4 +51,4 @@ pub fn Scene.beat(edit self) {
 }
 
 // The same game, with no animations.
-pub fn Scene.at_rest(self) -> Scene { Scene { game: @game, faces_left: @faces_left } }
+pub fn Scene.at_rest(take self) -> Scene { Scene { game: @game, faces_left: @faces_left } }

@@ -96,7 +96,7 @@ fn stars(puzzle: Puzzle, taken: Int) -> Str {
 fn draw_ending(edit stage: Frame, app: App, ending: Ending) {
   if ending is :cleared {
     puzzle = app.level.puzzle
-    taken = puzzle.start.ticks_left - app.scene.game.ticks_left
+    taken = puzzle.start.ticks_left - app.attempt.scene.game.ticks_left
     verdict = "{stars(puzzle, taken)} You took {taken}, and par is {puzzle.par}."
     paint.centered(edit stage, scales_row, "{announce(ending)} {verdict}", paint.cheer)
     paint.centered(edit stage, message_row, "Press Enter for the next net.", paint.plain)

@@ -44,7 +44,8 @@ fn handle(edit app: App, event: Event, is_hidden: Bool) -> Bool {
   spec pressed = key_of(event)?.0
   spec is_undo = pressed == :char('u') or pressed == :backspace
   spec is_yes = (old app).mode is :asking(_) and pressed == :char('y')
-  spec is_at_stake = (old app).history.size > 0 and not (old app).scene.game.has_freed_every_dove()
+  spec is_at_stake =
+    (old app).attempt.history.size > 0 and not (old app).attempt.scene.game.has_freed_every_dove()
 
   // No single key loses a try that's at stake.
   claim if is_at_stake and not is_undo and not is_yes {

@@ -1,0 +1,64 @@
+// The player's try at one net, with all that undo can take back.
+import ./game { Game, Move }
+import ./scene { Scene }
+
+// What one undo takes back.
+pub type Step = move(Move) | restart
+
+pub type Attempt {
+  pub readonly start: Game,
+  pub readonly scene: Scene,
+  pub readonly steps: List<Step> = [],
+  // The scene as it was before each step. It can grow without limit, and the App is copied at every
+  // key and beat, so the copies share these.
+  pub readonly history: List<Frozen<Scene>> = [],
+}
+
+pub fn Attempt.new(start: Game) -> Attempt { Attempt { start, scene: Scene.new(start) } }
+
+// Takes these steps again. Returns none if the rules don't allow one of them.
+pub fn Attempt.retrace(start: Game, steps: [Step]) -> Attempt? {
+  var attempt = Attempt.new(start)
+  for step in steps {
+    match step {
+      :move(move) => attempt.play(move) catch _ { return none }
+      :restart => {
+        if attempt.is_at_start() { return none }
+        attempt.restart()
+      }
+    }
+  }
+
+  attempt.scene = attempt.scene.at_rest()
+  attempt
+}
+
+fn Attempt.is_at_start(self) -> Bool { @scene.game == @start }
+
+pub fn Attempt.is_won(self) -> Bool { @scene.game.ending() == :cleared }
+
+pub fn Attempt.is_unfinished(self) -> Bool { not @history.is_empty() and not @is_won() }
+
+pub fn Attempt.play(edit self, move: Move) {
+  before = @scene.at_rest()
+  @scene.play(move)
+  @history.push(Frozen.of(before))
+  @steps.push(:move(move))
+}
+
+pub fn Attempt.restart(edit self) {
+  if not @is_at_start() {
+    @history.push(Frozen.of(@scene.at_rest()))
+    @steps.push(:restart)
+  }
+
+  @scene = Scene.new(@start)
+}
+
+pub fn Attempt.undo(edit self) {
+  earlier = @history.pop() else return
+  @scene = earlier.value
+  _ = @steps.pop()
+}
+
+pub fn Attempt.beat(edit self) { @scene.beat() }
