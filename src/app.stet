@@ -3,6 +3,7 @@ import ./attempt { Attempt }
 import ./catalog { Level, Number }
 import ./game { Move, Refusal }
 import ./net { Direction }
+import ./progress { Progress, Score }
 import ./scene { Scene }
 
 // The net's solution being played out, with this many of its moves made so far.
@@ -20,6 +21,7 @@ pub type App {
   pub readonly level: Level,
   pub readonly mode: Mode = :playing,
   pub readonly attempt: Attempt,
+  pub readonly progress: Progress,
   // Whether the next direction gnaws instead of running.
   pub readonly has_teeth_bared: Bool = false,
   // Why the last move wasn't made.
@@ -27,9 +29,9 @@ pub type App {
   pub readonly has_quit: Bool = false,
 }
 
-pub fn App.new(number: Number) -> App {
+pub fn App.new(number: Number, take progress: Progress = Progress.new()) -> App {
   level = catalog.level(number)
-  App { attempt: Attempt.new(level.puzzle.start), level }
+  App { attempt: Attempt.new(level.puzzle.start), level, progress }
 }
 
 pub fn App.restart(edit self) {
@@ -77,7 +79,7 @@ pub fn App.answer(edit self, is_yes: Bool) {
 fn App.go(edit self, exit: Exit) {
   match exit {
     :quit => @has_quit = true
-    :to_net(number) => self = App.new(number)
+    :to_net(number) => self = App.new(number, @progress)
   }
 }
 
@@ -99,7 +101,25 @@ pub fn App.steer(edit self, direction: Direction, is_shifted: Bool) {
 fn App.play(edit self, move: Move) {
   @has_teeth_bared = false
   @refusal = none
-  @attempt.play(move) catch refusal { @refusal = refusal }
+  @attempt.play(move) catch refusal {
+    @refusal = refusal
+    return
+  }
+
+  if @attempt.is_won() and @progress.add_win(@level.number, @score()) { @attempt.mark_new_best() }
+}
+
+// The time that has been taken since the net stood at its start.
+pub fn App.score(self) -> Score {
+  given = @level.puzzle.start.ticks_left
+  Score { taken: given - @attempt.scene.game.ticks_left, par: @level.puzzle.par, given }
+}
+
+pub fn App.best(self) -> Score? { @progress.bests.get(@level.number) }
+
+// Whether the net stands at the very win that set its best.
+pub fn App.is_at_new_best(self) -> Bool {
+  @attempt.steps_to_best == @attempt.steps.size and @best() == @score()
 }
 
 pub fn App.undo(edit self) {

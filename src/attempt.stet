@@ -12,6 +12,8 @@ pub type Attempt {
   // The scene as it was before each step. It can grow without limit, and the App is copied at every
   // key and beat, so the copies share these.
   pub readonly history: List<Frozen<Scene>> = [],
+  // How many steps led to the latest win that set a new best, unless that has been taken back.
+  pub readonly steps_to_best: Size? = none,
 }
 
 pub fn Attempt.new(start: Game) -> Attempt { Attempt { start, scene: Scene.new(start) } }
@@ -58,7 +60,10 @@ pub fn Attempt.restart(edit self) {
 pub fn Attempt.undo(edit self) {
   earlier = @history.pop() else return
   @scene = earlier.value
+  if @steps_to_best == @steps.size { @steps_to_best = none }
   _ = @steps.pop()
 }
+
+pub fn Attempt.mark_new_best(edit self) { @steps_to_best = @steps.size }
 
 pub fn Attempt.beat(edit self) { @scene.beat() }

@@ -5,7 +5,7 @@ import ./board
 import ./game { Ending, Game }
 import ./paint
 import ./pieces { Piece, mouse_weight }
-import ./puzzle { Puzzle }
+import ./progress { Score }
 import ./scene { Scene }
 
 const title_row = 0
@@ -22,9 +22,9 @@ const path_end = 62
 const keys = "arrows run · Shift or Space+arrow gnaws · u undo · r restart · ? help · q quit"
 
 pub fn draw(edit stage: Frame, app: App) {
-  stage.put(path_start, title_row, "Net {app.level.number}: {app.level.title}", paint.plain)
   scene = app.shown_scene()
-  draw_flock(edit stage, scene.game)
+  flock_start = draw_flock(edit stage, scene.game)
+  draw_title(edit stage, app, room: flock_start - path_start - 1)
   draw_fowler(edit stage, scene, app.level.puzzle.start.ticks_left)
   if app.mode is :watching(_) {
     paint.centered(
@@ -51,14 +51,25 @@ pub fn draw(edit stage: Frame, app: App) {
   paint.centered(edit stage, keys_row, keys, paint.faint)
 }
 
-// Shows a bird for each dove that has flown, and a dot for each that hasn't.
-fn draw_flock(edit stage: Frame, game: Game) {
+// A far net's number can leave too little room for both its name and its best.
+fn draw_title(edit stage: Frame, app: App, room: Int) {
+  best = if app.best() is some(score) { "  {describe_best(score)}" } else { "" }
+  named = "Net {app.level.number}: {app.level.title}"
+  title = if (named + best).char_count() <= room { named } else { "Net {app.level.number}" }
+  stage.put(path_start, title_row, title, paint.plain)
+  stage.put(path_start + title.char_count(), title_row, best, paint.notice)
+}
+
+// Shows a bird for each dove that has flown, and a dot for each that hasn't. Returns the column
+// where it starts.
+fn draw_flock(edit stage: Frame, game: Game) -> Int {
   doves = game.net.knots.count(knot => knot.has_dove())
   trapped = game.trapped_doves(game.survey()).size
   left = paint.columns - 1 - 2 * doves
   stage.put(left - 7, title_row, "freed", paint.faint)
   stage.put(left, title_row, "· ".repeat(doves), paint.faint)
   stage.put(left, title_row, "v ".repeat(doves - trapped), paint.dove)
+  left - 7
 }
 
 fn draw_fowler(edit stage: Frame, scene: Scene, ticks_given: Size) {
@@ -87,19 +98,18 @@ table announce(ending: Ending) -> Str {
   :caught      => "The fowler is back."
 }
 
-// Three for matching par, and two for using at most half of the time that's allowed over it.
-fn stars(puzzle: Puzzle, taken: Int) -> Str {
-  if taken <= puzzle.par { return "★★★" }
-  if 2 * taken <= puzzle.par + puzzle.start.ticks_left { "★★☆" } else { "★☆☆" }
-}
+fn stars(score: Score) -> Text { "★".repeat(score.stars()) + "☆".repeat(3 - score.stars()) }
+
+pub fn describe_best(best: Score) -> Text { "{stars(best)} best {best.taken}" }
 
 fn draw_ending(edit stage: Frame, app: App, ending: Ending) {
   if ending is :cleared {
-    puzzle = app.level.puzzle
-    taken = puzzle.start.ticks_left - app.attempt.scene.game.ticks_left
-    verdict = "{stars(puzzle, taken)} You took {taken}, and par is {puzzle.par}."
+    score = app.score()
+    verdict = "{stars(score)} You took {score.taken}, and par is {score.par}."
     paint.centered(edit stage, scales_row, "{announce(ending)} {verdict}", paint.cheer)
-    paint.centered(edit stage, message_row, "Press Enter for the next net.", paint.plain)
+    best = app.best() else panic("a net that has been won has a best")
+    standing = if app.is_at_new_best() { "New best!" } else { "Your best is {best.taken}." }
+    paint.centered(edit stage, message_row, "{standing} Press Enter for the next net.", paint.plain)
   } else {
     paint.centered(edit stage, scales_row, announce(ending), paint.alarm)
     paint.centered(

@@ -1,0 +1,61 @@
+// Best times, as the player sees them.
+import ./player { Player, keys_for }
+
+// Three ways to clear net 5, whose par is 20.
+const in_20 = "sdWASdWSdWSD"
+const in_22 = "swsdWASdWSdWSD"
+const in_28 = "swswswswsdWASdWSdWSD"
+
+fn title(screen: Str) -> Str { screen.lines()[0].cut_text("freed").0.trim() }
+
+fn message(screen: Str) -> Str { screen.lines()[21].trim() }
+
+test "a first or quicker win is a new best, and a slower or equal one isn't" {
+  var player = Player.new(5)
+  expect title(player.press("")) == "Net 5: The Weak and the Strong"
+
+  first = player.press(in_22)
+  expect title(first) == "Net 5: The Weak and the Strong  ★★☆ best 22"
+  expect message(first) == "New best! Press Enter for the next net."
+
+  slower = player.press("r{in_28}")
+  expect slower.contains("★☆☆ You took 28") and title(slower) == title(first)
+  expect message(slower) == "Your best is 22. Press Enter for the next net."
+
+  quicker = player.press("r{in_20}")
+  expect title(quicker).ends_with("★★★ best 20") and message(quicker).starts_with("New best!")
+  expect message(player.press(each("uD", "r{in_20}"))).starts_with("Your best is 20.")
+}
+
+test "undo, a restart, the solution and a visit to another net leave the best as it is" {
+  var player = Player.new(5)
+  _ = player.press(in_22 + each("u", "r", "v", "np", "\rp"))
+  expect title(player.wait(100)).ends_with("★★☆ best 22")
+}
+
+test "watching the solution earns no best" {
+  var player = Player.new(1)
+  _ = player.press("v")
+  expect player.wait(40).lines()[0].ends_with("freed  v")
+  expect title(player.press("x")) == "Net 1: The First Thread"
+}
+
+test "each net has its own best" {
+  var player = Player.new(1)
+  expect title(player.press("ddD\r")) == "Net 2: Lead Weights"
+}
+
+test "a win that u brings back is no longer a new best once it has been beaten" {
+  var player = Player.new(1)
+  expect message(player.press("Dru")).starts_with("New best!")
+  expect message(player.press("rddDuuuu")).starts_with("Your best is 4.")
+}
+
+test "the best never runs into the flock, however long the net's number is" {
+  number = each(23, 500, 1_000_000, Int.max_value())
+  var player = Player.new(number)
+  puzzle = player.app.level.puzzle
+  line = player.press(keys_for(puzzle.solution)).lines()[0]
+  expect line.starts_with("  Net {number}") and line.contains("  ★★★ best {puzzle.par} ")
+  expect line.contains(" freed  v") and (number > 500 or line.contains("Under the Banyan"))
+}
