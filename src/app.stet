@@ -29,8 +29,8 @@ pub type App {
   pub readonly has_quit: Bool = false,
 }
 
-pub fn App.new(number: Number, take progress: Progress = Progress.new()) -> App {
-  level = catalog.level(number)
+pub fn App.new(take progress: Progress) -> App {
+  level = catalog.level(progress.net)
   App { attempt: Attempt.new(level.puzzle.start), level, progress }
 }
 
@@ -79,7 +79,10 @@ pub fn App.answer(edit self, is_yes: Bool) {
 fn App.go(edit self, exit: Exit) {
   match exit {
     :quit => @has_quit = true
-    :to_net(number) => self = App.new(number, @progress)
+    :to_net(number) => {
+      @progress.move_to(number)
+      self = App.new(@progress)
+    }
   }
 }
 

@@ -5,6 +5,10 @@ import ./scene { Scene }
 // What one undo takes back.
 pub type Step = move(Move) | restart
 
+// An attempt as it's put aside. It has its own start, so that its steps can be checked without the
+// slow work of making its net.
+pub data Try { start: Game, steps: List<Step>, steps_to_best: Size? = none }
+
 pub type Attempt {
   pub readonly start: Game,
   pub readonly scene: Scene,

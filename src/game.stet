@@ -1,4 +1,5 @@
 // The rules of one attempt at one net. This module knows nothing about the screen.
+import bytes { Bytes }
 import ./lift_rule { is_joined, should_lift }
 import ./loss_rule {
   can_be_cleared, has_cord_at_mouse, is_aloft, is_trapped, reaches_every_trapped_dove,
@@ -26,6 +27,8 @@ pub type Ending =
 
 pub type Game { pub readonly net: Net, pub readonly mouse: Size, pub readonly ticks_left: Size }
   claim @mouse < @net.knots.size
+
+pub Game is Bytes
 
 pub fn Game.new(take net: Net, mouse: Size, ticks: Size) -> Game {
   require mouse < net.knots.size

@@ -8,6 +8,7 @@ import terminal
 import extra/term_ui as ui
 import ./app { App }
 import ./catalog
+import ./progress { Progress }
 import ./view
 
 // Gnaw a fowler's net into pieces that the trapped doves can lift.
@@ -37,7 +38,7 @@ fn run_on_screen(edit app: App) -> ui.Ending {
 
 fn main() -> u8 {
   options = cli.read<Options>("mouse-net") catch e { return cli.report(e) }
-  var app = App.new(options.net else 1)
+  var app = App.new(Progress.new(options.net else 1))
   if options.net is none { app.open_help() }
   ending = run_on_screen(edit app) catch e {
     return io.report(1, "mouse-net: can't use the terminal: {e}")

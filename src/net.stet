@@ -1,4 +1,5 @@
 // The fowler's net: knots on a grid, and the cords between them.
+import bytes { Bytes }
 
 pub table Direction | columns: Int | rows: Int {
   up                | 0            | -1
@@ -52,6 +53,8 @@ pub type Net { pub readonly knots: List<Knot>, pub readonly cords: List<Cord> }
   claim has_one_knot_per_place(@knots)
   claim has_one_cord_per_gap(@cords)
   claim every cord in @cords { are_neighbors(@knots[cord.from], @knots[cord.to]) }
+
+pub Net is Bytes
 
 fn has_one_knot_per_place(knots: [Knot]) -> Bool {
   every a in 0..knots.size {

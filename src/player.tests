@@ -4,13 +4,15 @@ import extra/tui { Frame }
 import ./app { App }
 import ./catalog { Number }
 import ./game { Move }
+import ./net { Direction }
+import ./progress { Progress }
 import ./scene
 import ./view
 
 pub type Player { pub app: App, session: ui.Session }
 
 pub fn Player.new(number: Number, size: (Int, Int) = (80, 24)) -> Player {
-  Player { app: App.new(number), session: ui.Session.new(size) }
+  Player { app: App.new(Progress.new(number)), session: ui.Session.new(size) }
 }
 
 pub fn Player.frame(edit self) -> Frame {
@@ -56,4 +58,12 @@ pub fn keys_for(moves: [Move]) -> Text {
       "{Char(keys[Int(move.direction)])}"
     })
     .join("")
+}
+
+// Returns the moves that these keys make.
+pub fn moves_for(keys: Str) -> List<Move> {
+  keys.bytes.map(key => Move {
+    action: if key is 'A'..='Z' { :gnaw } else { :run },
+    direction: Direction.all["wsad".find(key.lower_ascii()) else panic("it isn't a direction")],
+  })
 }

@@ -5,7 +5,7 @@ import ./catalog { Number }
 import ./game { Move }
 import ./model { Model }
 import ./net { Direction }
-import ./player { Player, keys_for }
+import ./player { Player, keys_for, moves_for }
 import ./reader
 
 // A player's try at one net, beside the model as it was after each move or restart that hasn't been
@@ -149,12 +149,7 @@ test "the screen tells the truth after any keys" (number: u8, seed: u64) {
 // Returns how these keys end the game, once each screen on the way has been checked.
 fn checked_ending(number: Number, keys: Str) -> Ending? {
   var attempt = Attempt.new(number)
-  for key in keys.bytes {
-    direction = Direction.all["wsad".find(key.lower_ascii()) else panic("it isn't a direction")]
-    move = Move { action: if key is 'A'..='Z' { :gnaw } else { :run }, direction }
-    attempt.play(move, keys_for([move]))
-  }
-
+  for move in moves_for(keys) { attempt.play(move, keys_for([move])) }
   attempt.now().ending()
 }
 
