@@ -1,0 +1,70 @@
+// The folder that the progress is saved in, which only one game at a time may write to.
+import io
+import system { FsError, Stat }
+import ./progress { Progress }
+import ./save_file
+
+// Why the game isn't saving.
+pub type Trouble = in_use | damaged | disk(FsError)
+
+// The lock on the folder, and which folder that was, in case another has taken its name since.
+type Hold { _lock: io.Lock, folder: Stat }
+
+pub type SaveFolder {
+  pub readonly path: Path,
+  // What the file held when this game last read or wrote it.
+  contents: List<u8>? = none,
+  hold: Hold? = none,
+  // Once this is set, nothing is ever written.
+  pub readonly ban: Trouble? = none,
+}
+
+// Returns the folder, and what's saved in it if that can be used. It changes nothing on the disk.
+pub fn SaveFolder.open(path: Path) -> (SaveFolder, Progress?) {
+  found = read(path) catch e { return (SaveFolder { path, ban: :disk(e.reason) }, none) }
+  contents = found else return (SaveFolder { path }, none)
+  progress = save_file.decode(contents) else return (SaveFolder { path, ban: :damaged }, none)
+  (SaveFolder { path, contents }, progress)
+}
+
+fn file_in(folder: Path) -> Path { "{folder}/progress" }
+
+fn read(folder: Path) -> List<u8>? {
+  io.read(file_in(folder)) catch io.Error { reason: :missing | :not_folder, .. } { none }
+}
+
+// Replaces all that's saved at once, so that no way of stopping leaves a part. Returns none if it
+// worked.
+pub fn SaveFolder.save(edit self, progress: Progress) -> Trouble? {
+  {
+    if @ban is none and not @is_held() { @take_hold() }
+    if @ban is not none { return @ban }
+    contents = save_file.encode(progress)
+    io.save(file_in(@path), contents)
+    @contents = contents
+  } catch e {
+    return :disk(e.reason)
+  }
+
+  none
+}
+
+fn SaveFolder.is_held(self) -> Bool {
+  @hold is some(hold) and io.stat(@path) is some(folder) and folder.is_same_file(hold.folder)
+}
+
+// If another game has the folder, or has saved there since this one looked, this one is banned.
+fn SaveFolder.take_hold(edit self) {
+  io.make_folders(@path)
+  lock = io.lock("{@path}/", 0s) catch io.Error { reason: :busy, .. } {
+    @ban = :in_use
+    return
+  }
+
+  folder = io.stat(@path) else fail io.error(@path, :missing)
+  if read(@path) is some(found) and found != @contents {
+    @ban = :in_use
+  } else {
+    @hold = Hold { _lock: lock, folder }
+  }
+}

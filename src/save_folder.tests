@@ -1,0 +1,89 @@
+import system { FakeDisk }
+
+with Fs, Disk, FileInfo, FileControl = FakeDisk.new()
+
+const file = "games/mouse/progress"
+
+fn open() -> SaveFolder { SaveFolder.open("games/mouse").0 }
+
+fn saved_net() -> Int? { SaveFolder.open("games/mouse").1?.net }
+
+test "the folder is made at the first save, and the last save is what's read back" {
+  var folder = open()
+  expect saved_net() is none and not io.exists("games")
+  expect folder.save(Progress.new(3)) is none and folder.save(Progress.new(4)) is none
+  expect saved_net() == 4
+}
+
+test "a damaged file is never written to, even once it has gone" {
+  Fs.files[file] = copy each("hello", "").bytes
+  before = Fs.files
+  (opened, progress) = SaveFolder.open("games/mouse")
+  var folder = take opened
+  expect progress is none and folder.save(Progress.new(1)) == :damaged and Fs.files == before
+
+  io.remove("games/mouse/progress")
+  expect folder.save(Progress.new(1)) == :damaged and Fs.files.is_empty()
+}
+
+test "nor is a file that couldn't be read" {
+  Fs.files[file] = save_file.encode(Progress.new(3))
+  Fs.denied = [file]
+  var folder = open()
+  Fs.denied = []
+  expect folder.save(Progress.new(1)) == :disk(:denied) and saved_net() == 3
+}
+
+test "a second game never saves, even once the first has ended" {
+  var first = open()
+  expect first.save(Progress.new(3)) is none
+  var second = open()
+  expect second.save(Progress.new(9)) == :in_use
+
+  _ = take first
+  expect second.save(Progress.new(9)) == :in_use and saved_net() == 3
+  var third = open()
+  expect third.save(Progress.new(4)) is none
+}
+
+test "a write that fails leaves what was saved, keeps the folder, and can be tried again" {
+  var folder = open()
+  expect folder.save(Progress.new(3)) is none
+  Fs.free_bytes = 0
+  expect folder.save(Progress.new(4)) == :disk(:full) and saved_net() == 3
+
+  Fs.free_bytes = 1_000_000
+  var second = open()
+  expect second.save(Progress.new(9)) == :in_use
+  expect folder.save(Progress.new(5)) is none and saved_net() == 5
+}
+
+test "a folder that couldn't be made at first is used later, unless another game has saved there" {
+  Fs.files["games/mouse"] = []
+  var first = open(), second = open()
+  expect first.save(Progress.new(3)) is some(:disk(_))
+  expect second.save(Progress.new(9)) is some(:disk(_))
+
+  io.remove("games/mouse")
+  expect first.save(Progress.new(3)) is none
+  _ = take first
+  expect second.save(Progress.new(9)) == :in_use and saved_net() == 3
+}
+
+test "a folder that's removed during a game is made and held again" {
+  var folder = open()
+  expect folder.save(Progress.new(3)) is none
+  io.remove_tree("games")
+  expect folder.save(Progress.new(4)) is none and saved_net() == 4
+  var second = open()
+  expect second.save(Progress.new(9)) == :in_use
+}
+
+test "a power cut at any point in a save leaves the old progress or the new" {
+  var folder = open()
+  expect folder.save(Progress.new(3)) is none
+  Disk.power_loss_after = each(0..10)
+  trouble = folder.save(Progress.new(4))
+  Disk.restart(each(0..10))
+  expect saved_net() == 4 or (saved_net() == 3 and trouble is not none)
+}
