@@ -21,7 +21,10 @@ pub type App {
   pub readonly level: Level,
   pub readonly mode: Mode = :playing,
   pub readonly attempt: Attempt,
+  // Its try for this net is the one that was last saved, which `attempt` may have gone on from.
   pub readonly progress: Progress,
+  // Whether the last write failed.
+  pub readonly is_not_saving: Bool = false,
   // Whether the next direction gnaws instead of running.
   pub readonly has_teeth_bared: Bool = false,
   // Why the last move wasn't made.
@@ -29,9 +32,33 @@ pub type App {
   pub readonly has_quit: Bool = false,
 }
 
+// Opens the net that the player is on, with its try.
 pub fn App.new(take progress: Progress) -> App {
   level = catalog.level(progress.net)
-  App { attempt: Attempt.new(level.puzzle.start), level, progress }
+  start = level.puzzle.start
+  resumed = if progress.try_at(progress.net) is some(kept) {
+    Attempt.resume(start, kept)
+  } else {
+    none
+  }
+
+  // A saved try was checked against the net saved with it, which only forgery could make another.
+  App { attempt: resumed else Attempt.new(start), level, progress }
+}
+
+// All that should be saved now.
+pub fn App.snapshot(self) -> Progress {
+  var progress = copy @progress
+  progress.set_try(@level.number, @attempt.put_aside())
+  progress
+}
+
+// Takes note of how a write ended. `written` is none if it failed.
+pub fn App.note_write(edit self, written: Progress?) {
+  @is_not_saving = written is none
+  if written is some(saved) {
+    @progress.set_try(@level.number, saved.try_at(@level.number))
+  }
 }
 
 pub fn App.restart(edit self) {
@@ -47,7 +74,10 @@ pub fn App.skip(edit self, step: Int) {
   }
 }
 
-pub fn App.has_try_at_stake(self) -> Bool { @attempt.is_unfinished() }
+pub fn App.has_try_at_stake(self) -> Bool {
+  unfinished = @attempt.put_aside() else return false
+  @is_not_saving or @progress.try_at(@level.number) != unfinished
+}
 
 // Whether the earlier try is still being played, or is what the next undo brings back. Either way,
 // all that could be taken back from it still can.
@@ -80,8 +110,10 @@ fn App.go(edit self, exit: Exit) {
   match exit {
     :quit => @has_quit = true
     :to_net(number) => {
+      // An unfinished try is left as it was last saved.
+      if not @attempt.is_unfinished() { @progress.set_try(@level.number, none) }
       @progress.move_to(number)
-      self = App.new(@progress)
+      self = App { ..App.new(@progress), is_not_saving: @is_not_saving }
     }
   }
 }

@@ -224,3 +224,41 @@ test "keys work exactly when the net can be seen" {
   player.resize((80, 24))
   expect time_left(player.press("d")) == if is_hidden { 31 } else { 30 }
 }
+
+fn Player.save(edit self) { @app.note_write(@app.snapshot()) }
+
+test "a saved try is left without a question, and comes back just as it stood" {
+  var player = after(5, each("sddA", "sddAr", "sddArs", "SD", "sdWASdWSdWSDu", "sdWASdWSdWSDr"))
+  player.save()
+  (own_try, before) = (player.press(""), trail(player.app))
+  (away, back) = each(("n", "p"), ("p", "n"))
+  expect not player.press(away).contains("Net 5:")
+  expect player.press(back) == own_try and trail(player.app) == before
+}
+
+test "a net that was left won, or with nothing to take back, opens afresh" {
+  var player = after(5, "sdWASdWSdWS")
+  player.save()
+  expect time_left(player.press(each("Dnp", "uuuuuuuuuuunp"))) == 32
+  expect player.app.attempt.history.is_empty()
+}
+
+test "a try is at stake again once it has changed, and y goes back to what was saved" {
+  var player = after(5, "sddA")
+  player.save()
+  saved = player.press("")
+  expect player.press("dn").contains(question)
+  expect player.press("yp") == saved
+}
+
+test "after a write fails, every screen says so, and even a saved try is at stake" {
+  var player = after(5, "sddA")
+  player.save()
+  player.app.note_write(none)
+  expect player.press(each("", "?", "v")).contains("Not saving")
+  expect player.press("xn").contains(question)
+  expect player.press("y").contains("Not saving")
+
+  player.save()
+  expect not player.press("").contains("Not saving")
+}

@@ -39,6 +39,18 @@ pub fn Attempt.retrace(start: Game, steps: [Step]) -> Attempt? {
   attempt
 }
 
+pub fn Attempt.resume(start: Game, kept: Try) -> Attempt? {
+  var attempt = try Attempt.retrace(start, kept.steps)
+  attempt.steps_to_best = kept.steps_to_best
+  attempt
+}
+
+// Returns none if there's nothing to come back to.
+pub fn Attempt.put_aside(self) -> Try? {
+  if not @is_unfinished() { return none }
+  Try { start: @start, steps: @steps, steps_to_best: @steps_to_best }
+}
+
 fn Attempt.is_at_start(self) -> Bool { @scene.game == @start }
 
 pub fn Attempt.is_won(self) -> Bool { @scene.game.ending() == :cleared }

@@ -10,6 +10,7 @@ import ./scene { Scene }
 
 const title_row = 0
 const path_row = 1
+const warning_row = 2
 const scales_row = 20
 const message_row = 21
 const legend_row = 22
@@ -49,6 +50,12 @@ pub fn draw(edit stage: Frame, app: App) {
   if app.mode is :asking(_) { draw_question(edit stage) }
   board.draw_legend(edit stage, legend_row)
   paint.centered(edit stage, keys_row, keys, paint.faint)
+}
+
+// Every screen leaves this corner free.
+pub fn draw_not_saving(edit stage: Frame) {
+  warning = "Not saving"
+  stage.put(paint.columns - 1 - warning.size, warning_row, warning, paint.alarm)
 }
 
 // A far net's number can leave too little room for both its name and its best.

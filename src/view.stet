@@ -114,5 +114,6 @@ fn draw(edit screen: Frame, app: App, is_hidden: Bool) {
     status.draw(edit stage, app)
   }
 
+  if app.is_not_saving { status.draw_not_saving(edit stage) }
   screen.put_frame((screen.columns - paint.columns) / 2, (screen.rows - paint.rows) / 2, stage)
 }
