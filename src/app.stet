@@ -4,6 +4,7 @@ import ./catalog { Level, Number }
 import ./game { Move, Refusal }
 import ./net { Direction }
 import ./progress { Progress, Score }
+import ./saver { Report }
 import ./scene { Scene }
 
 // The net's solution being played out, with this many of its moves made so far.
@@ -53,10 +54,9 @@ pub fn App.snapshot(self) -> Progress {
   progress
 }
 
-// Takes note of how a write ended. `written` is none if it failed.
-pub fn App.note_write(edit self, written: Progress?) {
-  @is_not_saving = written is none
-  if written is some(saved) {
+pub fn App.note_write(edit self, report: Report) {
+  @is_not_saving = report is :failed
+  if report is :written(saved) {
     @progress.set_try(@level.number, saved.try_at(@level.number))
   }
 }

@@ -1,4 +1,4 @@
-// No slip of the finger loses a try.
+// No slip of the finger loses a try. Most of these games can't save, so their tries are at stake.
 import ./catalog { Number }
 import ./game { Game }
 import ./player { Player }
@@ -7,7 +7,7 @@ const question = "Leave this try? y leaves, any other key stays."
 
 // Returns a player who has typed these keys at this net, once the animations have ended.
 fn after(number: Number, keys: Str) -> Player {
-  var player = Player.new(number)
+  var player = Player.unsaved(number)
   _ = player.press(keys)
   _ = player.settle()
   player
@@ -23,7 +23,7 @@ fn with_question(screen: Str) -> Text {
 fn time_left(screen: Str) -> Int? { (try screen.lines()[1].cut_text(" time ").1).to_int() }
 
 test "u takes back a restart, and then the moves before it" {
-  var player = Player.new(5)
+  var player = Player.unsaved(5)
   start = player.press("")
   expect time_left(player.press("sddA")) == 27
   cut = player.settle()
@@ -38,7 +38,7 @@ test "u takes back a restart, and then the moves before it" {
 }
 
 test "u takes back Enter after a loss, and shows the same loss" {
-  var player = Player.new(5)
+  var player = Player.unsaved(5)
   _ = player.press("SD")
   loss = player.settle()
   expect time_left(loss) == 21 and loss.contains("Enter to start again")
@@ -52,7 +52,7 @@ test "u takes back Enter after a loss, and shows the same loss" {
 }
 
 test "u takes back a restart after a win" {
-  var player = Player.new(5)
+  var player = Player.unsaved(5)
   _ = player.press("sdWASdWSdWSD")
   win = player.settle()
   expect win.contains("Every dove is free!")
@@ -60,13 +60,13 @@ test "u takes back a restart after a win" {
 }
 
 test "a restart cancels a Space and a refusal, even at the start of a net" {
-  var player = Player.new(5)
+  var player = Player.unsaved(5)
   start = player.press("")
   expect player.press(each(" r", "wr", "s r", "sar")) == start
 }
 
 test "the page of rules says that u takes back a restart" {
-  var player = Player.new(5)
+  var player = Player.unsaved(5)
   expect player.press("?").contains("u or Backspace   take back a move or a restart")
 }
 
@@ -88,7 +88,7 @@ test "n asks before it leaves a try, and only y leaves" {
 
 test "p asks too, and y or Y does what was asked" {
   (key, number) = each(("n", 6), ("p", 4))
-  var player = after(5, each("sddA", "sddAr", "SD")), fresh = Player.new(number)
+  var player = after(5, each("sddA", "sddAr", "SD")), fresh = Player.unsaved(number)
   own_try = player.press("")
   expect player.press(key) == with_question(own_try)
   expect player.press(each("y", "Y")) == fresh.press("")
@@ -111,11 +111,11 @@ test "with nothing at stake, q and n act at once" {
 }
 
 test "where there's no net to go to, p and n do nothing and don't ask" {
-  var first = Player.new(1)
+  var first = Player.unsaved(1)
   screen = first.press("dp")
   expect time_left(screen) == 6 and not screen.contains(question)
 
-  var last = Player.new(Int.max_value())
+  var last = Player.unsaved(Int.max_value())
   own_try = last.press(player.keys_for(last.app.level.puzzle.solution[..1]))
   expect last.press("n") == own_try
 }
@@ -210,7 +210,7 @@ test "no key changes anything on any screen that's hidden, and only q with nothi
   size = each((79, 24), (80, 23), (0, 0))
   start = after(5, keys)
   for key in all_keys() {
-    var player = Player.new(1)
+    var player = Player.unsaved(1)
     player.app = start.app
     _ = player.press_unseen(key, size)
     expect player.state() == start.state()
@@ -225,40 +225,39 @@ test "keys work exactly when the net can be seen" {
   expect time_left(player.press("d")) == if is_hidden { 31 } else { 30 }
 }
 
-fn Player.save(edit self) { @app.note_write(@app.snapshot()) }
-
 test "a saved try is left without a question, and comes back just as it stood" {
-  var player = after(5, each("sddA", "sddAr", "sddArs", "SD", "sdWASdWSdWSDu", "sdWASdWSdWSDr"))
-  player.save()
-  (own_try, before) = (player.press(""), trail(player.app))
+  var player = Player.new(5)
+  _ = player.press(each(tries_at_stake[3..8] + ["sddA"]))
+  (own_try, before) = (player.settle(), trail(player.app))
   (away, back) = each(("n", "p"), ("p", "n"))
   expect not player.press(away).contains("Net 5:")
   expect player.press(back) == own_try and trail(player.app) == before
 }
 
 test "a net that was left won, or with nothing to take back, opens afresh" {
-  var player = after(5, "sdWASdWSdWS")
-  player.save()
+  var player = Player.new(5)
+  _ = player.press("sdWASdWSdWSnp")
   expect time_left(player.press(each("Dnp", "uuuuuuuuuuunp"))) == 32
   expect player.app.attempt.history.is_empty()
 }
 
-test "a try is at stake again once it has changed, and y goes back to what was saved" {
-  var player = after(5, "sddA")
-  player.save()
-  saved = player.press("")
-  expect player.press("dn").contains(question)
-  expect player.press("yp") == saved
+test "a try is at stake if its last write fails, and y goes back to what was saved" {
+  var player = Player.new(5)
+  _ = player.press("sddA")
+  player.saver.works = false
+  expect player.press("d" + each("n", "p", "q")).contains(question) and not player.has_quit()
+  expect time_left(player.press("xnyp")) == 27
 }
 
-test "after a write fails, every screen says so, and even a saved try is at stake" {
-  var player = after(5, "sddA")
-  player.save()
-  player.app.note_write(none)
-  expect player.press(each("", "?", "v")).contains("Not saving")
-  expect player.press("xn").contains(question)
-  expect player.press("y").contains("Not saving")
+test "once a write fails, every screen says so until a later move's write works" {
+  var player = Player.new(5)
+  player.saver.works = false
+  _ = player.press("s" + each("", "?", "v"))
+  expect player.wait(1).contains("Not saving")
 
-  player.save()
-  expect not player.press("").contains("Not saving")
+  player.saver.works = true
+  _ = player.press("x")
+  expect player.wait(5).contains("Not saving")
+  _ = player.press("d")
+  expect not player.wait(1).contains("Not saving") and player.press("n").contains("Net 6:")
 }

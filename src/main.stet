@@ -4,48 +4,80 @@
 import cli
 import io
 import screen_io { ScreenIo }
+import settings
+import tasks
 import terminal
 import extra/term_ui as ui
 import ./app { App }
 import ./catalog
 import ./progress { Progress }
+import ./save_folder { SaveFolder, Trouble }
+import ./saver { Background, Saver }
 import ./view
 
 // Gnaw a fowler's net into pieces that the trapped doves can lift.
 data Options {
   net: catalog.Number?,  // skip the opening page, and start at this net
+  save: cli.File?,       // keep your place, tries and stars in this folder
 }
 
-Options is cli.Cli { net as "--net NUMBER" }
+Options is cli.Cli { net as "--net NUMBER", save as "--save FOLDER" }
 
 // How long the program has to finish after a signal such as SIGTERM.
 const time_to_stop = 5s
 
-// Takes over the terminal, runs the view until it ends, and then puts the terminal back.
-fn run_on_screen(edit app: App) -> ui.Ending {
-  (ending, received) = terminal.full_screen(time_to_stop, screen => with ScreenIo = screen.io() {
-    ui.run(
-      edit app,
-      ui.Options { uses_mouse: false, uses_alt: false },
-      (edit draft, edit provider) => with ui.View = edit provider { view.show(edit draft) },
-    )
+fn usual_folder() -> Path? {
+  settings.path("XDG_DATA_HOME/mouse-net") else settings.path("HOME/.local/share/mouse-net")
+}
+
+// Runs the view until it ends, and returns the App as it was then.
+fn run_view(take app: App) -> (ui.Ending, App) {
+  var played = take app
+  ending = ui.run(
+    edit played,
+    ui.Options { uses_mouse: false, uses_alt: false },
+    (edit draft, edit provider) => with ui.View = edit provider, Saver = Background {} {
+      view.show(edit draft)
+    },
+  )
+
+  (ending, played)
+}
+
+// Saves before the view runs, so that its first screen can say "Not saving", then all the while,
+// and once more however it ends. Returns why that last write failed, if it did.
+fn play(edit app: App, edit folder: SaveFolder) -> (ui.Ending, Trouble?) {
+  app.note_write(saver.write(edit folder, app.snapshot()))
+  (_, (ending, played)) =
+    tasks.race(() => saver.keep_writing(edit folder), () => run_view(copy app))
+  app = played
+  (ending, as_cleanup(() => folder.save(app.snapshot())))
+}
+
+// Takes over the terminal, plays, and then puts the terminal back.
+fn run_on_screen(edit app: App, edit folder: SaveFolder) -> (ui.Ending, Trouble?) {
+  (outcome, received) = terminal.full_screen(time_to_stop, screen => with ScreenIo = screen.io() {
+    play(edit app, edit folder)
   })
 
   // If a signal stopped the program, it exits by that signal once main has returned.
   if received is some(signal) { Signals.exit_with_signal(signal) }
-  ending
+  outcome
 }
 
-fn main() -> u8 {
+pub fn main() -> u8 {
   options = cli.read<Options>("mouse-net") catch e { return cli.report(e) }
-  var app = App.new(Progress.new(options.net else 1))
-  if options.net is none { app.open_help() }
-  ending = run_on_screen(edit app) catch e {
+  (opened, saved) = SaveFolder.open(options.save?.path() else usual_folder())
+  var folder = take opened, progress = saved else Progress.new(1)
+  if options.net is some(net) { progress.move_to(net) }
+  var app = App.new(progress)
+  if options.net is none and saved is none { app.open_help() }
+  (ending, trouble) = run_on_screen(edit app, edit folder) catch e {
     return io.report(1, "mouse-net: can't use the terminal: {e}")
   }
 
-  // Nothing is saved, so this is how the player keeps their place.
-  if app.level.number > 1 {
+  if trouble is some(why) {
+    Console.print(folder.explain(why))
     Console.print("To come back to this net, add --net {app.level.number}")
   }
 

@@ -6,17 +6,41 @@ import ./catalog { Number }
 import ./game { Move }
 import ./net { Direction }
 import ./progress { Progress }
+import ./saver { Report, Saver }
 import ./scene
 import ./view
 
-pub type Player { pub app: App, session: ui.Session }
+// Stands in for the disk, and reports on each write at once.
+pub data FakeSaver { works: Bool = true, reports: List<Report> = [] }
+
+FakeSaver is Saver {
+  fn send(edit self, take progress: Progress) {
+    @reports.push(if @works { :written(progress) } else { :failed })
+  }
+
+  fn catch_up(self) -> Saver.catch_up { :done }
+
+  fn take_reports(edit self) -> List<Report> { replace(edit @reports, []) }
+}
+
+pub type Player { pub app: App, pub saver: FakeSaver = FakeSaver {}, session: ui.Session }
 
 pub fn Player.new(number: Number, size: (Int, Int) = (80, 24)) -> Player {
   Player { app: App.new(Progress.new(number)), session: ui.Session.new(size) }
 }
 
+// A player whose game can't save, so that tries are at stake.
+pub fn Player.unsaved(number: Number) -> Player {
+  var player = Player.new(number)
+  player.saver.works = false
+  player.app.note_write(:failed)
+  player
+}
+
 pub fn Player.frame(edit self) -> Frame {
-  @session.render((edit provider) => with ui.View = edit provider { view.show(edit @app) })
+  @session.render((edit provider) => with ui.View = edit provider, Saver = edit @saver {
+    view.show(edit @app)
+  })
 }
 
 // Types these keys, and returns the text on the screen.

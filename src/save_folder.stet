@@ -1,26 +1,28 @@
 // The folder that the progress is saved in, which only one game at a time may write to.
 import io
+import printf
 import system { FsError, Stat }
 import ./progress { Progress }
 import ./save_file
 
 // Why the game isn't saving.
-pub type Trouble = in_use | damaged | disk(FsError)
+pub type Trouble = no_home | in_use | damaged | disk(FsError)
 
 // The lock on the folder, and which folder that was, in case another has taken its name since.
 type Hold { _lock: io.Lock, folder: Stat }
 
 pub type SaveFolder {
-  pub readonly path: Path,
+  path: Path?,
   // What the file held when this game last read or wrote it.
   contents: List<u8>? = none,
   hold: Hold? = none,
   // Once this is set, nothing is ever written.
-  pub readonly ban: Trouble? = none,
+  ban: Trouble? = none,
 }
 
 // Returns the folder, and what's saved in it if that can be used. It changes nothing on the disk.
-pub fn SaveFolder.open(path: Path) -> (SaveFolder, Progress?) {
+pub fn SaveFolder.open(chosen: Path?) -> (SaveFolder, Progress?) {
+  path = chosen else return (SaveFolder { path: none }, none)
   found = read(path) catch e { return (SaveFolder { path, ban: :disk(e.reason) }, none) }
   contents = found else return (SaveFolder { path }, none)
   progress = save_file.decode(contents) else return (SaveFolder { path, ban: :damaged }, none)
@@ -36,11 +38,12 @@ fn read(folder: Path) -> List<u8>? {
 // Replaces all that's saved at once, so that no way of stopping leaves a part. Returns none if it
 // worked.
 pub fn SaveFolder.save(edit self, progress: Progress) -> Trouble? {
+  path = @path else return :no_home
   {
-    if @ban is none and not @is_held() { @take_hold() }
+    if @ban is none and not @holds(path) { @take_hold(path) }
     if @ban is not none { return @ban }
     contents = save_file.encode(progress)
-    io.save(file_in(@path), contents)
+    io.save(file_in(path), contents)
     @contents = contents
   } catch e {
     return :disk(e.reason)
@@ -49,22 +52,39 @@ pub fn SaveFolder.save(edit self, progress: Progress) -> Trouble? {
   none
 }
 
-fn SaveFolder.is_held(self) -> Bool {
-  @hold is some(hold) and io.stat(@path) is some(folder) and folder.is_same_file(hold.folder)
+fn SaveFolder.holds(self, path: Path) -> Bool {
+  @hold is some(hold) and io.stat(path) is some(folder) and folder.is_same_file(hold.folder)
 }
 
 // If another game has the folder, or has saved there since this one looked, this one is banned.
-fn SaveFolder.take_hold(edit self) {
-  io.make_folders(@path)
-  lock = io.lock("{@path}/", 0s) catch io.Error { reason: :busy, .. } {
+fn SaveFolder.take_hold(edit self, path: Path) {
+  io.make_folders(path)
+  lock = io.lock("{path}/", 0s) catch io.Error { reason: :busy, .. } {
     @ban = :in_use
     return
   }
 
-  folder = io.stat(@path) else fail io.error(@path, :missing)
-  if read(@path) is some(found) and found != @contents {
+  folder = io.stat(path) else fail io.error(path, :missing)
+  if read(path) is some(found) and found != @contents {
     @ban = :in_use
   } else {
     @hold = Hold { _lock: lock, folder }
   }
+}
+
+pub fn SaveFolder.explain(self, trouble: Trouble) -> Text {
+  why = match trouble {
+    :no_home => "HOME isn't set, and --save didn't name one"
+    :in_use => "another game is using it, or was"
+    :damaged => "what's saved there is damaged"
+    :disk(reason) => "{reason}"
+  }
+
+  place = if @path is some(path) {
+    printf.replace_control_chars(path.display())
+  } else {
+    "any folder"
+  }
+
+  "Couldn't save in {place}: {why}."
 }

@@ -6,15 +6,20 @@ import ./board
 import ./help
 import ./net { Direction }
 import ./paint
+import ./saver { Saver }
 import ./scene
 import ./status
 
 // This runs again after every key or timer, so the state only changes inside a handler.
 pub fn show(edit app: App) {
-  if ui.every("beat", scene.beat_time) { app.beat() }
+  if ui.every("beat", scene.beat_time) {
+    app.beat()
+    read_reports(edit app)
+  }
+
   ui.with_size((columns, rows) => {
     is_hidden = columns < paint.columns or rows < paint.rows
-    ui.intercept_keys(event => handle(edit app, event, is_hidden))
+    ui.intercept_keys(event => handle_and_save(edit app, event, is_hidden))
     ui.canvas((edit frame) => draw(edit frame, app, is_hidden))
   })
 }
@@ -37,6 +42,30 @@ fn key_of(event: Event) -> (Key, Bool)? {
     :key(:char('j'), :ctrl) => (Key.enter, false)      // as tmux sends the keypad's
     else => none
   }
+}
+
+// Whether this key can leave the try, or stop the game where it could be killed.
+fn needs_disk(event: Event) -> Bool {
+  event is :key(:char('z'), :ctrl) or key_of(event)?.0 is some(:char('n' | 'p' | 'q') | :enter)
+}
+
+fn read_reports(edit app: App) {
+  for report in Saver.take_reports() { app.note_write(report) }
+}
+
+// A try is at stake until its write is known to have worked, so a key that leaves it waits for
+// that.
+fn handle_and_save(edit app: App, event: Event, is_hidden: Bool) -> Bool {
+  if needs_disk(event) {
+    _ = Saver.catch_up()
+    read_reports(edit app)
+  }
+
+  before = app.snapshot()
+  is_taken = handle(edit app, event, is_hidden)
+  after = app.snapshot()
+  if after != before { Saver.send(after) }
+  is_taken
 }
 
 // Returns false for Ctrl keys that the game has no use for, so Ctrl-C and Ctrl-Z work as usual.

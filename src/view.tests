@@ -154,7 +154,8 @@ test "what the mouse stands on is drawn below her, and nowhere else" {
 
 test "a number gives the same net however it's reached" {
   (start, keys) = each((8, "n"), (10, "p"), (9, "dSnynpp"), (9, "dSvxr"))
-  expect screen_after(start, keys) == screen_after(9, "")
+  var wanderer = Player.unsaved(start), fresh = Player.unsaved(9)
+  expect wanderer.press(keys) == fresh.press("")
 }
 
 test "the legend gives each sign's meaning, in the game and on the page of rules" {

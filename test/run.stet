@@ -1,43 +1,67 @@
 // Types into the built program, PROGRAM, on a terminal of its own, and checks what it draws.
 // Whole screens are tested in src/view.tests.
 import exec
-import net
+import io
 import settings
+import system
 import tasks
 import extra/tui
 
-// Plays the program's output on `screen`, which is a terminal emulator, until that shows `text`.
-fn wait_for(terminal: net.Conn, edit screen: tui.Pane, text: Str) {
-  while not screen.frame(0).text().contains(text) {
-    output = tasks.limit_waits(10s, () => terminal.next()) catch _ { none }
-    _ = screen.push(output else panic("it didn't show {text}, but {screen.frame(0).text()}"))
-  }
-}
+// One run of the program. `screen` is a terminal emulator.
+type Visit { child: exec.Child, screen: tui.Pane }
 
-fn main() {
+// Starts the program, with this folder for the user's data.
+fn Visit.new(folder: Path) -> Visit {
   program = settings.program("PROGRAM") else panic("PROGRAM isn't set")
   options = exec.Start {
     input: :terminal,
     output: :terminal,
+    settings: [exec.EnvVar { name: "XDG_DATA_HOME", value: system.any_setting(folder.display()) }],
     rows: 24,
     columns: 80,
     input_permit: exec.any_input(),
   }
 
   :started(child) = exec.start(program, options) else panic("it didn't start")
-  terminal = Exec.stream(child, :input) else panic("it has no terminal")
-  var screen = tui.Pane.new(80, 24, 0)
-  wait_for(terminal, edit screen, "Press any key to play.")
-  terminal.add("\r".bytes)
-  wait_for(terminal, edit screen, "Net 1:")
-  terminal.add("ddD".bytes)
-  wait_for(terminal, edit screen, "Every dove is free!")
+  Visit { child, screen: tui.Pane.new(80, 24, 0) }
+}
+
+// Types these keys, and plays the program's output on the screen until that shows `text`.
+fn Visit.press(edit self, keys: Str, text: Str) {
+  terminal = Exec.stream(@child, :input) else panic("it has no terminal")
+  terminal.add(keys.bytes)
+  while not @screen.frame(0).text().contains(text) {
+    output = tasks.limit_waits(10s, () => terminal.next()) catch _ { none }
+    _ = @screen.push(output else panic("it didn't show {text}, but {@screen.frame(0).text()}"))
+  }
+}
+
+// Types these keys 2,000 times, each of which leaves the screen showing `text`.
+fn Visit.press_often(edit self, keys: Str, text: Str) {
+  for _ in 0..10 {
+    // Opening the rules shows that these keys have all been read.
+    @press("{keys.repeat(200)}?", "Press any key to play.")
+    @press("x", text)
+  }
+}
+
+fn Visit.end(take self, keys: Str) {
+  terminal = Exec.stream(@child, :input) else panic("it has no terminal")
+  terminal.add(keys.bytes)
+
+  // Read to the end, since it can't end while the terminal's buffer is full.
+  while tasks.limit_waits(10s, () => terminal.next()) is not none {}
+  if not exec.wait_for_end(@child) is :exited(0) { panic("it didn't end cleanly") }
+}
+
+fn play_far(folder: Path) {
+  var first = Visit.new(folder)
+  first.press("", "Press any key to play.")
+  first.press("\r", "Net 1:")
+  first.press("ddD", "Every dove is free!")
 
   // Each of these nets is woven, solved and checked before it's shown.
-  for number in 2..=200 {
-    terminal.add("n".bytes)
-    wait_for(terminal, edit screen, "Net {number}:")
-  }
+  for number in 2..=200 { first.press("n", "Net {number}:") }
 
   // The solver uses floats, so the optimized program's net is pinned too.
   for part in [
@@ -46,27 +70,27 @@ fn main() {
     "This net can be cleared in 89.",
     "time 104",
   ] {
-    wait_for(terminal, edit screen, part)
+    first.press("", part)
   }
 
-  // Undo reaches back through 2,000 restarts, to the only try that took two steps.
-  terminal.add("dar".bytes)
-  for keys in ["dr", "uu"] {
-    for _ in 0..10 {
-      // Opening the rules shows that these keys have all been read.
-      terminal.add("{keys.repeat(200)}?".bytes)
-      wait_for(terminal, edit screen, "Press any key to play.")
-      terminal.add("x".bytes)
-      wait_for(terminal, edit screen, "time 104")
-    }
-  }
+  first.press("da", "time 102")
+  first.press("r", "time 104")
+  first.press_often("dr", "time 104")
+  first.end("q")
 
-  terminal.add("uq".bytes)
-  wait_for(terminal, edit screen, "Leave this try?")
-  wait_for(terminal, edit screen, "time 102")
-  terminal.add("y".bytes)
+  // Undo reaches back through 2,000 saved restarts, to the only try that took two steps.
+  var again = Visit.new(folder)
+  again.press("", "Net 200:")
+  again.press_often("uu", "time 104")
+  again.press("u", "time 102")
+  _ = tasks.sleep(1s)
 
-  // Read to the end, since it can't end while the terminal's buffer is full.
-  while tasks.limit_waits(10s, () => terminal.next()) is not none {}
-  if not exec.wait_for_end(child) is :exited(0) { panic("it didn't end cleanly") }
+  // That's on the disk a second later, and the folder is in use.
+  var beside = Visit.new(folder)
+  for part in ["Not saving", "time 102"] { beside.press("", part) }
+  beside.press("q", "Leave this try?")
+  beside.end("y")
+  again.end("q")
 }
+
+fn main() { io.with_temp_folder(folder => play_far(folder)) }

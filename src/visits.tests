@@ -1,0 +1,173 @@
+// These tests start the real main again and again on a simulated machine, to see what it keeps.
+import extra/tui
+import server/scenarios { HostProcess, becomes_true, start_command }
+import ./main
+
+const saved_file = "/home/ann/.local/share/mouse-net/progress"
+const rules = "Press any key to play."
+
+fn at_home(scene: fn()) {
+  scenarios.run(main.main, autostart: false, settings: ["HOME=/home/ann"], scene)
+}
+
+// One run of the game, on a terminal of its own.
+type Visit { process: HostProcess }
+
+fn Visit.screen(self) -> Text {
+  var pane = tui.Pane.new(80, 24, 0)
+  _ = pane.push(@process.terminal_output().bytes)
+  pane.frame(0).text()
+}
+
+// Types the keys, and checks that the screen then has each of these texts. Returns the screen.
+fn Visit.press(self, keys: Str, expected: [Str]) -> ignorable Text {
+  @process.type_text(keys)
+  scenarios.wait(200ms)
+  screen = @screen()
+  for text in expected { expect screen.contains(text) }
+  screen
+}
+
+// Types keys that end the game, and returns what it prints once it has left the screen.
+fn Visit.end(self, keys: Str, exit_code: Int = 0) -> ignorable Text {
+  @process.type_text(keys)
+  expect @process.wait_for_exit(1s) == exit_code
+  @screen().trim()
+}
+
+fn launch(arguments: Str, expected: [Str]) -> Visit {
+  game = Visit { process: start_command(arguments, has_terminal: true) }
+  game.press("", expected)
+  game
+}
+
+test "the game comes back to the net that was left, with its try and the bests" with scenarios {
+  at_home(() => {
+    first = launch("", [rules])
+    first.press("xddD", ["New best!", "★★★ best 4"])
+    first.press("\rs", ["Net 2:", "time 17"])
+    expect first.end("q") == "" and scenarios.read_file_bytes(saved_file) is not none
+
+    again = launch("", ["Net 2:", "time 17"])
+    again.press("u", ["time 18"])
+    whole = again.press("p", ["Net 1:", "time 7", "★★★ best 4"])
+    expect again.press("u", []) == whole
+  })
+}
+
+test "a best outlasts undo and Ctrl-C" with scenarios {
+  at_home(() => {
+    first = launch("--net 5", [])
+    first.press("swsdWASdWSdWSD", ["New best!", "★★☆ best 22"])
+    first.press("rswswswswsdWASdWSdWSD", ["★☆☆ You took 28", "Your best is 22.", "★★☆ best 22"])
+    first.press("rsdWASdWSdWSD", ["New best!", "★★★ best 20"])
+    expect first.end("u\x03", exit_code: 130) == ""
+    launch("", ["Net 5:", "time 14", "best 20"]).press("D", ["Your best is 20."])
+  })
+}
+
+test "each net keeps its try, restarts included" with scenarios {
+  at_home(() => {
+    first = launch("--net 5", [])
+    first.press("sddArs", ["time 31"])
+    first.press("n", ["Net 6:", "time 28"])
+    first.press("d", ["time 27"])
+    first.press("p", ["Net 5:", "time 31"])
+    first.end("q")
+
+    second = launch("", ["Net 5:", "time 31"])
+    second.press("u", ["time 32"])
+    second.press("u", ["time 27", "(3)  <:3)~"])
+    second.end("q")
+    launch("--net 6", ["Net 6:", "time 27"]).press("u", ["time 28"])
+  })
+}
+
+test "a lost try comes back, and a kill loses nothing that's a second old" with scenarios {
+  at_home(() => {
+    first = launch("--net 5", [])
+    first.press("SD", ["time 21", "Enter to start again"])
+    scenarios.wait(2s)
+    loss = first.screen().lines()[20..].join("\n")
+    first.end("q")
+
+    second = launch("", ["time 21", loss])
+    second.press("u", ["time 25", "Your piece:"])
+    second.press("v", [])
+    scenarios.wait(8s)
+    expect second.screen().contains("time 12")
+    expect not second.press("x", ["time 25"]).contains("best")
+    second.press("d", [])
+    second.process.signal(:kill)
+    expect not launch("", ["time 24"]).screen().contains("Not saving")
+  })
+}
+
+test "a second game starts from what's saved, and never saves" with scenarios {
+  at_home(() => {
+    first = launch("--net 5", [])
+    first.press("sddA", [])
+    second = launch("", ["Net 5:", "time 27", "Not saving"])
+    second.press("d", ["time 26"])
+    second.press("q", ["Leave this try?"])
+    expect second.end("y").contains("mouse-net: another game is using it")
+    first.end("q")
+    expect not launch("", ["time 27"]).screen().contains("Not saving")
+  })
+}
+
+test "a damaged folder is left untouched, and the game starts as new" with scenarios {
+  at_home(() => {
+    launch("--save kept --net 1", []).end("ddDq")
+    scenarios.write_file("kept/progress", "hello")
+
+    game = launch("--save kept", [rules, "Not saving"])
+    expect not game.press("x", ["Net 1:", "Not saving"]).contains("best")
+    game.press("dn", ["Leave this try?", "Net 1:", "time 6"])
+    game.press("y", ["Net 2:"])
+    expect game.end("q").lines() == [
+      "Couldn't save in kept: what's saved there is damaged.",
+      "To come back to this net, add --net 2",
+    ]
+    expect scenarios.read_file("kept/progress") == "hello"
+  })
+}
+
+test "a game plays on if its folder is an ordinary file" with scenarios {
+  at_home(() => {
+    scenarios.write_file("notes", "hello")
+    game = launch("--save notes --net 5", ["Not saving"])
+    game.press("sddAn", ["Leave this try?"])
+    game.press("x", [])
+    game.process.resize(60, 20)
+    game.press("", ["Enlarge to 80x24"])
+    game.press("q", ["Enlarge to 80x24"])
+    expect game.process.exit_code() is none and scenarios.read_file("notes") == "hello"
+  })
+}
+
+test "q asks if the last move's write fails, and the next move's write is tried" with scenarios {
+  at_home(() => {
+    game = launch("--net 5", [])
+    scenarios.set_disk_fault(each(:full, :error))
+    game.press("sq", ["Leave this try?", "Not saving"])
+    scenarios.set_disk_fault(:ok)
+    game.press("x", ["Not saving"])
+    expect not game.press("d", []).contains("Not saving")
+    game.process.signal(:kill)
+    _ = launch("", ["time 30"])
+  })
+}
+
+test "a signal loses nothing, even on a slow disk" with scenarios {
+  at_home(() => {
+    game = launch("--net 5", [])
+    scenarios.set_disk_fault(:slow(300ms))
+    game.process.type_text("sddA")
+    expect becomes_true(5s, () => game.screen().contains("time 27"))
+    game.process.signal(each(:term, :hup))
+    expect game.process.wait_for_exit(5s) is not none
+    scenarios.set_disk_fault(:ok)
+    _ = launch("", ["time 27"])
+  })
+}
