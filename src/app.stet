@@ -16,7 +16,7 @@ const beats_per_replayed_move = 6
 pub type Exit = quit | to_net(Number)
 
 // The player's own attempt waits, unchanged, while anything else is shown.
-pub type Mode = playing | reading_help | watching(Replay) | asking(Exit)
+pub type Mode = playing | reading_help | choosing(marked: Number) | watching(Replay) | asking(Exit)
 
 pub type App {
   pub readonly level: Level,
@@ -176,6 +176,21 @@ pub fn App.watch_solution(edit self) {
 }
 
 pub fn App.open_help(edit self) { @mode = :reading_help }
+
+pub fn App.open_list(edit self) {
+  @mode = :choosing(@level.number)
+  @has_teeth_bared = false
+}
+
+pub fn App.move_mark(edit self, direction: Direction) {
+  :choosing(marked) = @mode else return
+  @mode = :choosing(max(marked.saturating_add(direction.rows + 10 * direction.columns), 1))
+}
+
+pub fn App.open_marked(edit self) {
+  :choosing(marked) = @mode else return
+  if marked == @level.number { @resume() } else { @leave(:to_net(marked)) }
+}
 
 pub fn App.resume(edit self) { @mode = :playing }
 

@@ -145,6 +145,7 @@ const tries_at_stake: List<Text> = [
   "sdWASdWSdWSDr",  // restarted after a win
   "sddA?",          // reading the rules
   "sddAv",          // watching the solution
+  "sddAms",         // in the list of nets
 ]
 
 // Returns each game that u can bring back, oldest first, and then the one that's being played.
@@ -206,7 +207,7 @@ fn Player.state(self) -> (Number, List<Game>, Mode, Bool, Refusal?) {
 
 test "no key changes anything on any screen that's hidden, and only q with nothing at stake quits" {
   at_stake = tries_at_stake + ["sddAn", "sddAq"]
-  keys = each(at_stake + ["", " ", "w", "?", "v", "sdWASdWSdWSD"])
+  keys = each(at_stake + ["", " ", "w", "?", "v", "m", "sdWASdWSdWSD"])
   size = each((79, 24), (80, 23), (0, 0))
   start = after(5, keys)
   for key in all_keys() {

@@ -40,6 +40,15 @@ fn field(
   }
 }
 
+fn field_of(woven: Number) -> Field {
+  fields[min((woven - 1 - lessons.all.size) / nets_per_field, fields.size - 1)]
+}
+
+// Returns a net's title without the slow work of making the net.
+pub fn title(number: Number) -> Text {
+  if lessons.all.get(number - 1) is some(lesson) { lesson.title } else { field_of(number).name }
+}
+
 pub fn level(number: Number) -> Level {
   var rng = random.new(u64(number))
   if lessons.all.get(number - 1) is some(lesson) {
@@ -49,7 +58,7 @@ pub fn level(number: Number) -> Level {
     return Level { number, title: lesson.title, hint: lesson.hint, puzzle }
   }
 
-  place = fields[min((number - 1 - lessons.all.size) / nets_per_field, fields.size - 1)]
+  place = field_of(number)
   puzzle = weave_puzzle(place, edit rng)
   Level { number, title: place.name, hint: "This net can be cleared in {puzzle.par}.", puzzle }
 }

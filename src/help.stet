@@ -17,6 +17,7 @@ const keys = [
   ("r", "start this net again"),
   ("v", "see it done"),
   ("n, p", "go to the next or the previous net"),
+  ("m", "open the list of nets, with your stars"),
   ("q", "quit"),
 ]
 
@@ -30,7 +31,7 @@ pub fn draw(edit stage: Frame) {
     stage.put(30, 14 + at, meaning, paint.plain)
   }
 
-  paint.centered(edit stage, 22, "Press any key to play.", paint.cheer)
+  paint.centered(edit stage, 23, "Press any key to play.", paint.cheer)
 }
 
 fn draw_picture(edit stage: Frame, x: Int, y: Int) {

@@ -20,7 +20,7 @@ const keys_row = 23
 const path_start = 2
 const path_end = 62
 
-const keys = "arrows run · Shift or Space+arrow gnaws · u undo · r restart · ? help · q quit"
+const keys = "arrows run · Shift/Space gnaws · u undo · r restart · m nets · ? help · q quit"
 
 pub fn draw(edit stage: Frame, app: App) {
   scene = app.shown_scene()

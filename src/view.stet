@@ -5,6 +5,7 @@ import ./app { App }
 import ./board
 import ./help
 import ./net { Direction }
+import ./net_list
 import ./paint
 import ./saver { Saver }
 import ./scene
@@ -101,6 +102,8 @@ fn handle(edit app: App, event: Event, is_hidden: Bool) -> Bool {
     app.leave(:quit)
   } else if app.mode is :playing {
     play(edit app, key, is_shifted)
+  } else if app.mode is :choosing(_) {
+    choose(edit app, key)
   } else {
     app.resume()
   }
@@ -117,9 +120,18 @@ fn play(edit app: App, key: Key, is_shifted: Bool) {
     :char('n') => app.skip(1)
     :char('p') => app.skip(-1)
     :enter => app.carry_on()
+    :char('m') => app.open_list()
     :char('?') => app.open_help()
     :char('v') => app.watch_solution()
     else => if direction_of(key) is some(direction) { app.steer(direction, is_shifted) }
+  }
+}
+
+fn choose(edit app: App, key: Key) {
+  match key {
+    :enter => app.open_marked()
+    :char('m') | :escape => app.resume()
+    else => if direction_of(key) is some(direction) { app.move_mark(direction) }
   }
 }
 
@@ -138,6 +150,8 @@ fn draw(edit screen: Frame, app: App, is_hidden: Bool) {
   var stage = paint.blank((paint.columns, paint.rows))
   if app.mode is :reading_help {
     help.draw(edit stage)
+  } else if app.mode is :choosing(marked) {
+    net_list.draw(edit stage, app, marked)
   } else {
     board.draw(edit stage, app.shown_scene(), app.has_teeth_bared and app.mode is :playing)
     status.draw(edit stage, app)

@@ -139,7 +139,7 @@ test "? shows the rules and keys, and the key that closes them does nothing else
 }
 
 test "no keys crash the game or leave it without a screen" (number: u8, choices: List<u8>) {
-  keys = "wasdWASDwasdWASD urnpyv?\r"
+  keys = "wasdWASDwasdWASD urnpyvm?\r"
   var player = Player.new(number % 12 + 1)
   for choice in choices.first_items(60) {
     _ = player.press("{Char(keys[choice % keys.size])}")
@@ -206,6 +206,7 @@ test "a key does the same on every screen, however the terminal sends it" {
     (4, "dD"),    // lost
     (5, "sdd?"),  // reading the rules
     (5, "sddv"),  // watching the solution
+    (15, "ms"),   // in the list of nets
   )
   ways = each(ways_to_send)
   usual = screen_after(number, "{before}{ways[0]}")

@@ -123,7 +123,7 @@ test "a damaged folder is left untouched, and the game starts as new" with scena
 
     game = launch("--save kept", [rules, "Not saving"])
     expect not game.press("x", ["Net 1:", "Not saving"]).contains("best")
-    game.press("dn", ["Leave this try?", "Net 1:", "time 6"])
+    game.press(each("dn", "dm\x1b[B\r"), ["Leave this try?", "Net 1:", "time 6"])
     game.press("y", ["Net 2:"])
     expect game.end("q").lines() == [
       "Couldn't save in kept: what's saved there is damaged.",
@@ -143,6 +143,24 @@ test "a game plays on if its folder is an ordinary file" with scenarios {
     game.press("", ["Enlarge to 80x24"])
     game.press("q", ["Enlarge to 80x24"])
     expect game.process.exit_code() is none and scenarios.read_file("notes") == "hello"
+  })
+}
+
+test "the list waits while the terminal is too small, and q there quits a saved try"
+    with scenarios {
+  at_home(() => {
+    game = launch("--net 5", [])
+    list = game.press("sddAm", ["► 5 "])
+    game.process.resize(60, 20)
+    game.press("", ["Enlarge to 80x24"])
+    game.press("sm", [])
+    game.process.resize(80, 24)
+    expect game.press("", []) == list
+
+    game.process.resize(60, 20)
+    game.press("", ["Enlarge to 80x24"])
+    game.end("q")
+    _ = launch("", ["time 27"])
   })
 }
 

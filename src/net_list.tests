@@ -1,0 +1,109 @@
+import ./player { Player, keys_for }
+
+const up = "\x1b[A"
+const down = "\x1b[B"
+const right = "\x1b[C"
+const left = "\x1b[D"
+
+// Returns the list's rows, with one space between words.
+fn rows(screen: Str) -> List<Text> {
+  screen.lines()[3..22].map(line => line.words().list().join(" "))
+}
+
+fn marked_net(screen: Str) -> Int? {
+  [row] = rows(screen).filter(row => row.starts_with("►")) else return none
+  (try row.words().get(1)).to_int()
+}
+
+// Nets 1 and 5 have been cleared, and there's a step on net 6.
+fn on_net_6() -> Player {
+  var player = Player.new(1)
+  _ = player.press("ddDnnnnswsdWASdWSdWSD\rd")
+  player
+}
+
+test "the list has each net's name, stars, best, par and waiting try" {
+  var player = on_net_6()
+  list = player.press("m")
+  expect list.lines()[1].trim() == "2 cleared · 5 stars"
+  expect rows(list)[..7] == [
+    "1 The First Thread ★★★ best 4 par 4",
+    "2 Lead Weights",
+    "3 Thick and Thin",
+    "4 The Way Across",
+    "5 The Weak and the Strong ★★☆ best 22 par 20",
+    "► 6 One Mouse Too Many waiting",
+    "7 The Kitchen Garden",
+  ]
+}
+
+test "the heading counts nets that are out of view" {
+  var player = Player.new(1)
+  expect player.press("Dmddddd").lines()[1].trim() == "1 cleared · 1 star"
+}
+
+test "a try is waiting if it isn't won and has something to take back" {
+  (keys, is_waiting) =
+    each(("", false), ("du", false), ("ddD", false), ("d", true), ("dadadad", true), ("ddDr", true))
+  var player = Player.new(1)
+  expect rows(player.press(keys + each("m", "nm")))[0].ends_with("waiting") == is_waiting
+}
+
+test "the mark moves by one and by ten, and Enter opens its net" {
+  var player = on_net_6()
+  expect marked_net(player.press("m{left}")) == 1 and marked_net(player.press(up)) == 1
+  expect marked_net(player.press(right.repeat(3) + up)) == 30
+
+  far = player.press("\r")
+  expect far.contains("Net 30:") and far.contains("time 85")
+  back = player.press("m{left}{left}{up.repeat(4)}\r")
+  expect back.contains("Net 6:") and back.contains("time 27")
+}
+
+test "letters move the mark as arrows do" {
+  (keys, net) = each((down, 31), ("sj", 32), ("wk", 28), ("dl", 50), ("ah", 10), ("SD", 41))
+  var player = Player.new(30)
+  expect marked_net(player.press("m{keys}")) == net
+}
+
+test "the mark stops at the last net, whose row fits on the screen" {
+  var player = Player.new(Int.max_value())
+  puzzle = player.app.level.puzzle
+  list = player.press("{keys_for(puzzle.solution)}umwww" + each("d", "sssss"))
+  record = "★★★ best {puzzle.par} par {puzzle.par}"
+  expect rows(list).last() == "► {Int.max_value()} Under the Banyan {record} waiting"
+}
+
+test "each row has the name that its net has" {
+  number = each(1..=27)
+  expect catalog.title(number) == catalog.level(number).title
+}
+
+test "m, Esc and Enter on the player's own net go back to it as it was, without a Space" {
+  var player = Player.unsaved(5)
+  own_try = player.press(each("sd", "sdWASdWSdWSD"))
+  expect player.press(each("msm", "ms\x1b", "m\r", "msw\n", " mm")) == own_try
+}
+
+test "other keys do nothing in the list" {
+  var player = on_net_6()
+  (list, before) = (player.press("ms"), player.app.snapshot())
+  for code in 0..128 {
+    if "wasdhjklmq\x03\n\r\x1b".has(u8(code).lower_ascii()) { continue }
+    expect player.press("{Char(u8(code))}") == list and player.app.snapshot() == before
+  }
+}
+
+test "with a try at stake, Enter and q go back to it and ask" {
+  var player = Player.unsaved(1)
+  expect player.press("dm").contains("Not saving")
+  asked = player.press(each("s\r", "q"))
+  expect asked.contains("Leave this try?") and asked.contains("Net 1:") and asked.contains("time 6")
+  expect player.press("y").contains("Net 2:") != player.has_quit()
+}
+
+test "the line of keys and the page of rules mention m" {
+  var player = Player.new(1)
+  expect player.press("").lines()[23].contains("m nets")
+  expect player.press("?").contains("m   open the list of nets")
+}
