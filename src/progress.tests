@@ -1,5 +1,8 @@
-// Best times, as the player sees them.
+// Best times and saved tries, as the player sees them.
+import random
+import ./app { App }
 import ./player { Player, keys_for }
+import ./save_file
 
 // Three ways to clear net 5, whose par is 20.
 const in_20 = "sdWASdWSdWSD"
@@ -58,4 +61,42 @@ test "the best never runs into the flock, however long the net's number is" {
   line = player.press(keys_for(puzzle.solution)).lines()[0]
   expect line.starts_with("  Net {number}") and line.contains("  ★★★ best {puzzle.par} ")
   expect line.contains(" freed  v") and (number > 500 or line.contains("Under the Banyan"))
+}
+
+// Starts the game again from the bytes that it would have saved.
+fn reopened(player: Player) -> Player {
+  var again = Player.new(1)
+  saved = save_file.decode(save_file.encode(player.app.snapshot())) else panic("it didn't open")
+  again.app = App.new(saved)
+  again
+}
+
+// One player never quits, and the other quits at random. Both are checked against a plain record of
+// the wins that the screen has announced.
+test "quitting changes nothing that's seen, and each best is the quickest win" (seed: u64) {
+  var steady = Player.new(1), quitter = Player.new(1), rng = random.new(seed)
+  var quickest = Map<Int, Int>()
+  for _ in 0..60 {
+    net = steady.app.level.number
+    solution = keys_for(steady.app.level.puzzle.solution)
+    choices = ["r{solution}", "rda{solution}", "d", "a", "s", "D", "u", "uuu", "r", "\r", "p", "n"]
+    keys = if net < 4 { choices[rng.below(choices.size)] } else { "ppp" }
+    for key in keys.chars {
+      _ = (steady.press("{key}"), quitter.press("{key}"))
+      screen = steady.settle()
+      expect quitter.settle() == screen
+
+      shown = steady.app.level.number
+      if screen.cut_text("You took ").1 is some(rest) and rest.cut(',').0.to_int() is some(taken) {
+        quickest[shown] = min(quickest.get(shown) else taken, taken)
+      }
+
+      expect title(screen).cut_text("best ").1?.to_int() == quickest.get(shown)
+    }
+
+    if rng.chance(0.3) and not steady.app.attempt.is_won() {
+      quitter = reopened(quitter)
+      _ = steady.press("  ")  // This clears the reason for a refused move, which isn't saved.
+    }
+  }
 }

@@ -189,3 +189,25 @@ test "a signal loses nothing, even on a slow disk" with scenarios {
     _ = launch("", ["time 27"])
   })
 }
+
+test "whenever it's killed or the power or the disk fails, what's saved still opens"
+    with scenarios {
+  at_home(() => {
+    launch("--net 1", []).end("ddDnnnnsq")
+    simulate(() => {
+      game = start_command("", has_terminal: true)
+      for keys in ["d", "d", "Aq", "y"] {
+        game.type_text(keys)
+        scenarios.wait(100ms)
+      }
+
+      game.signal(:kill)
+    })
+
+    again = launch("", ["Net 5:"])
+    screen = again.screen()
+    expect [31, 30, 29, 27].any(ticks => screen.contains("time {ticks}"))
+    expect not screen.contains("Not saving")
+    again.press("m", ["1 cleared · 3 stars"])
+  })
+}

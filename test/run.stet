@@ -6,6 +6,10 @@ import settings
 import system
 import tasks
 import extra/tui
+import /src/attempt { Step, Try }
+import /src/catalog
+import /src/progress { Progress, Score }
+import /src/save_file
 
 // One run of the program. `screen` is a terminal emulator.
 type Visit { child: exec.Child, screen: tui.Pane }
@@ -93,4 +97,45 @@ fn play_far(folder: Path) {
   again.end("q")
 }
 
-fn main() { io.with_temp_folder(folder => play_far(folder)) }
+// 500 nets are cleared and have a try waiting, and the next has a try of 2,000 steps. Making them
+// all would take 20 s, so the first 500 borrow its net, which the program only sees by opening one.
+fn long_career() -> Progress {
+  puzzle = catalog.level(501).puzzle
+  step = Step.move(puzzle.solution[0])
+  score = Score { taken: puzzle.par, par: puzzle.par, given: puzzle.start.ticks_left }
+  var progress = Progress.new(501)
+  for net in 1..=500 {
+    _ = progress.add_win(net, score)
+    progress.set_try(net, Try { start: puzzle.start, steps: [step] })
+  }
+
+  steps = List.filled_by(2000, at => if at % 2 == 0 { step } else { :restart })
+  progress.set_try(501, Try { start: puzzle.start, steps })
+  progress
+}
+
+fn expect_within<E>(limit: Duration, job: Str, work: fn() fails E) {
+  began = Clock.monotonic()
+  work()
+  taken = Clock.monotonic() - began
+  Console.print("{job} took {taken}")
+  if taken > limit { panic("{job} took {taken}") }
+}
+
+fn play_long_career(folder: Path) {
+  io.make_folders("{folder}/mouse-net")
+  io.save("{folder}/mouse-net/progress", save_file.encode(long_career()))
+  var visit = Visit.new(folder)
+  expect_within(1s, "starting", () => visit.press("", "Net 501:"))
+  expect_within(1s, "opening the list", () => visit.press("m", "500 cleared · 1500 stars"))
+  visit.press("m", "Net 501:")
+
+  // A key that's held repeats about every 30 ms.
+  expect_within(3s, "100 undos", () => visit.press("{"u".repeat(100)}?", "Press any key to play."))
+  visit.end("q")
+}
+
+fn main() {
+  io.with_temp_folder(folder => play_far(folder))
+  io.with_temp_folder(folder => play_long_career(folder))
+}
