@@ -6,6 +6,7 @@ import ./net { Direction }
 import ./progress { Progress, Score }
 import ./saver { Report }
 import ./scene { Scene }
+import ./try_rule { is_same_try }
 
 // The net's solution being played out, with this many of its moves made so far.
 pub data Replay { scene: Scene, moves_made: Size = 0 }
@@ -32,9 +33,20 @@ pub type App {
   pub readonly refusal: Refusal? = none,
   pub readonly has_quit: Bool = false,
 }
+  claim @attempt.start == @level.puzzle.start and @progress.net == @level.number
 
 // Opens the net that the player is on, with its try.
 pub fn App.new(take progress: Progress) -> App {
+  claim identical(result.progress, progress)
+
+  // A try that was played on this net and put aside comes back just as it stood.
+  claim every played: Attempt {
+    if played.start == result.attempt.start
+        and progress.try_at(progress.net)?.steps == played.steps {
+      is_same_try(result.attempt, played)
+    }
+  }
+
   level = catalog.level(progress.net)
   start = level.puzzle.start
   resumed = if progress.try_at(progress.net) is some(kept) {
@@ -49,12 +61,24 @@ pub fn App.new(take progress: Progress) -> App {
 
 // All that should be saved now.
 pub fn App.snapshot(self) -> Progress {
+  claim result.net == @level.number and identical(result.bests, @progress.bests)
+  claim result.try_at(@level.number)?.steps
+    == if @has_unfinished_try() { @attempt.steps } else { none }
+  claim every net: Number {
+    net == @level.number or result.try_at(net) == @progress.try_at(net)
+  }
+
   var progress = copy @progress
   progress.set_try(@level.number, @attempt.put_aside())
   progress
 }
 
 pub fn App.note_write(edit self, report: Report) {
+  claim identical(@attempt, old @attempt) and identical(@progress.bests, old @progress.bests)
+  claim every net: Number {
+    net == @level.number or @progress.try_at(net) == (old @progress).try_at(net)
+  }
+
   @is_not_saving = report is :failed
   if report is :written(saved) {
     @progress.set_try(@level.number, saved.try_at(@level.number))
@@ -77,6 +101,32 @@ pub fn App.skip(edit self, step: Int) {
 pub fn App.has_try_at_stake(self) -> Bool {
   unfinished = @attempt.put_aside() else return false
   @is_not_saving or @progress.try_at(@level.number) != unfinished
+}
+
+pub spec fn App.has_unfinished_try(self) -> Bool {
+  @attempt.history.size > 0 and not @attempt.scene.game.has_freed_every_dove()
+}
+
+// Whether the last write worked, and held this very try.
+pub spec fn App.has_saved_try(self) -> Bool {
+  kept = @progress.tries.get(@level.number) else return false
+  not @is_not_saving
+    and kept.start == @attempt.start
+    and kept.steps == @attempt.steps
+    and kept.steps_to_best == @attempt.steps_to_best
+}
+
+// Whether each best is as it was earlier, or is the quicker time in which this net now stands won.
+pub spec fn App.keeps_bests_of(self, earlier: App) -> Bool {
+  every net: Number {
+    (now, was) = (@progress.bests.get(net), earlier.progress.bests.get(net))
+    now == was
+      or (net == @level.number
+        and @attempt.scene.game.has_freed_every_dove()
+        and now is some(best)
+        and best.taken == @attempt.start.ticks_left - @attempt.scene.game.ticks_left
+        and if was is some(beaten) { best.taken < beaten.taken } else { true })
+  }
 }
 
 // Whether the earlier try is still being played, or is what the next undo brings back. Either way,
@@ -134,6 +184,12 @@ pub fn App.steer(edit self, direction: Direction, is_shifted: Bool) {
 }
 
 fn App.play(edit self, move: Move) {
+  // A win counts from the moment that it's made.
+  claim if @attempt.steps != old @attempt.steps and @attempt.scene.game.has_freed_every_dove() {
+    @best() is some(best)
+      and best.taken <= @attempt.start.ticks_left - @attempt.scene.game.ticks_left
+  }
+
   @has_teeth_bared = false
   @refusal = none
   @attempt.play(move) catch refusal {

@@ -1,6 +1,7 @@
 // The player's try at one net, with all that undo can take back.
 import ./game { Game, Move }
 import ./scene { Scene }
+import ./try_rule { is_same_try, is_step }
 
 // What one undo takes back.
 pub type Step = move(Move) | restart
@@ -19,13 +20,38 @@ pub type Attempt {
   // How many steps led to the latest win that set a new best, unless that has been taken back.
   pub readonly steps_to_best: Size? = none,
 }
+  // Every game in a try was really reached from the start, by these steps.
+  claim @history.size == @steps.size and @game_after(0) == @start
+  claim every at, step in @steps {
+    is_step(@start, @history[at].game, step, @game_after(at + 1))
+  }
+
+pub spec fn Attempt.game_after(self, steps: Int) -> Game {
+  if @history.get(steps) is some(earlier) { earlier.game } else { @scene.game }
+}
 
 pub fn Attempt.new(start: Game) -> Attempt { Attempt { start, scene: Scene.new(start) } }
 
 // Takes these steps again. Returns none if the rules don't allow one of them.
 pub fn Attempt.retrace(start: Game, steps: [Step]) -> Attempt? {
+  claim if result is some(retraced) { retraced.start == start and retraced.steps == steps }
+
+  // Any try comes back from its steps just as it stood.
+  claim every played: Attempt {
+    if played.start == start and played.steps == steps {
+      result is some(retraced) and is_same_try(retraced, played)
+    }
+  }
+
   var attempt = Attempt.new(start)
-  for step in steps {
+  for at, step in steps {
+    invariant attempt.start == start and attempt.steps == steps[..at]
+    invariant every played: Attempt {
+      if played.start == start and played.steps == steps {
+        every done in 0..=at { attempt.game_after(done) == played.game_after(done) }
+      }
+    }
+
     match step {
       :move(move) => attempt.play(move) catch _ { return none }
       :restart => {

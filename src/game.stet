@@ -75,6 +75,8 @@ spec fn Game.due_ending(self) -> Ending? {
   if @ticks_left == 0 { :caught } else { none }
 }
 
+pub spec fn Game.has_ended(self) -> Bool { @due_ending() is not none }
+
 // Returns none while the game goes on. It ends early where it's plain that no time would be enough.
 pub fn Game.ending(self) -> Ending? {
   claim (result == :cleared) == @has_freed_every_dove()

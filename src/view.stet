@@ -3,6 +3,7 @@ import extra/term_ui as ui
 import extra/tui { Event, Frame, Key }
 import ./app { App }
 import ./board
+import ./catalog { Number }
 import ./help
 import ./net { Direction }
 import ./net_list
@@ -74,8 +75,7 @@ fn handle(edit app: App, event: Event, is_hidden: Bool) -> Bool {
   spec pressed = key_of(event)?.0
   spec is_undo = pressed == :char('u') or pressed == :backspace
   spec is_yes = (old app).mode is :asking(_) and pressed == :char('y')
-  spec is_at_stake =
-    (old app).attempt.history.size > 0 and not (old app).attempt.scene.game.has_freed_every_dove()
+  spec is_at_stake = (old app).has_unfinished_try() and not (old app).has_saved_try()
 
   // No single key loses a try that's at stake.
   claim if is_at_stake and not is_undo and not is_yes {
@@ -83,6 +83,16 @@ fn handle(edit app: App, event: Event, is_hidden: Bool) -> Bool {
   }
 
   claim if is_at_stake and not is_yes and not (old app).has_quit { ui.quit never called }
+
+  // No key makes a best worse, and a best only ever changes to the time of a win that stands.
+  claim app.keeps_bests_of(old app)
+
+  // No key changes what's kept of another net's try, or of an unfinished one that it leaves.
+  claim every net: Number {
+    if net != (old app).level.number or (old app).has_unfinished_try() {
+      app.progress.try_at(net) == (old app).progress.try_at(net)
+    }
+  }
 
   // While the game is hidden, no key changes anything, except that q quits with nothing at stake.
   claim if is_hidden {
