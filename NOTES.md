@@ -44,7 +44,7 @@ None.
   closes the question, though Ctrl-Z and Ctrl-L still suspend and redraw as they close it.
 - On the page of rules, in the list of nets and while the solution plays, q with a try at stake goes
   back to that try and asks. So does Enter on another net in the list.
-- y gives up only what isn't saved. Coming back finds that net's try as it was last saved, if it was.
+- y gives up only what isn't saved. Coming back finds that net's last saved try, if it has one.
 - p on net 1 and n on the last net do nothing, and don't ask.
 - While "Enlarge to 80x24" shows, keys do nothing and aren't kept for later, except Ctrl-C, Ctrl-Z,
   and q when no try is at stake. The page of rules, the list, an open question or a pending Space is
@@ -56,16 +56,17 @@ None.
   won opens afresh. A pending Space and the reason for a refused move aren't part of a try.
 - A best counts from the moment of the win. Undo, a restart, a slower win and watching the solution
   never change it. The title line shows it, and leaves out the net's name if both don't fit.
-- A win says "New best!" if it was the first or a quicker one, and otherwise "Your best is 22." A win
-  that u brings back says "New best!" again, unless it has been beaten since.
+- A win says "New best!" if it was the first or a quicker one, and otherwise "Your best is 22." A
+  win that u brings back says "New best!" again, unless it has been beaten since.
 - In the list, up and down move the mark by one, and left and right by ten, with or without Shift,
   stopping at the ends. A net is "waiting" if its try is unfinished. Opening the list cancels a
   pending Space.
 - The game saves as soon as it opens, so the page of rules only comes up by itself once.
 - Quitting or Ctrl-C loses nothing, and being killed loses the last second at most. Moves never wait
-  for the disk, but n, p, q, Enter and Ctrl-Z do, so that a write that fails is known in time to ask.
-- A write that fails is tried again at the next move, undo, restart or change of net, and on leaving.
-  Once one works, "Not saving" goes, and the bests that were won meanwhile are saved too.
+  for the disk, but n, p, q, Enter and Ctrl-Z do, so that a write that fails is known in time to
+  ask.
+- A write that fails is tried again at the next move, undo, restart or change of net, and on
+  leaving. Once one works, "Not saving" goes, and the bests that were won meanwhile are saved too.
 - If what's saved is damaged, can't be read, or holds moves that the rules don't allow, the game
   starts as new, never saves, and leaves the folder untouched.
 - A second game on a folder that's in use starts from what's saved, but never saves, even once the

@@ -90,9 +90,9 @@ fn fingerprint(first: Number, last: Number) -> Text {
   codec.hex(sha256.sha256(nets)[..6])
 }
 
-// A number is all that a player has to keep their place by, and these are the nets that players
-// have had. If one fails, a change to the weaver, the solver or a lesson has taken their place
-// away.
+// A player's place, bests and tries are all saved by number, and these are the nets that players
+// have had. If one fails, a change to the weaver, the solver or a lesson has spoiled what they
+// saved.
 test fingerprint {
   1, 6                             => "f5f88f54d747"
   7, 10                            => "8af8bb74b235"
