@@ -99,6 +99,8 @@ pub fn App.skip(edit self, step: Int) {
 }
 
 pub fn App.has_try_at_stake(self) -> Bool {
+  claim result == (@has_unfinished_try() and not @has_saved_try())
+
   unfinished = @attempt.put_aside() else return false
   @is_not_saving or @progress.try_at(@level.number) != unfinished
 }
@@ -157,6 +159,8 @@ pub fn App.answer(edit self, is_yes: Bool) {
 }
 
 fn App.go(edit self, exit: Exit) {
+  claim identical(@progress.bests, old @progress.bests)
+
   match exit {
     :quit => @has_quit = true
     :to_net(number) => {
@@ -184,6 +188,8 @@ pub fn App.steer(edit self, direction: Direction, is_shifted: Bool) {
 }
 
 fn App.play(edit self, move: Move) {
+  claim @keeps_bests_of(old self)
+
   // A win counts from the moment that it's made.
   claim if @attempt.steps != old @attempt.steps and @attempt.scene.game.has_freed_every_dove() {
     @best() is some(best)

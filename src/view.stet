@@ -123,6 +123,8 @@ fn handle(edit app: App, event: Event, is_hidden: Bool) -> Bool {
 }
 
 fn play(edit app: App, key: Key, is_shifted: Bool) {
+  claim app.keeps_bests_of(old app)
+
   match key {
     :char(' ') => app.toggle_teeth()
     :char('u') | :backspace => app.undo()
