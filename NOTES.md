@@ -1,7 +1,9 @@
 # Notes
 
 ## Open questions
-None.
+- Should x drop a try without asking while "Not saving" shows? The ticket has x drop it "there and
+  then", but every unfinished try is then at stake, and rule 8 lets no single key lose one. Rule 8
+  is kept, so x asks first, on any waiting net. A game that's saving never asks.
 
 ## Rules that must always hold
 1. A piece lifts exactly when it has no peg and its doves' combined strength covers its weight,
@@ -19,6 +21,9 @@ None.
 10. My best on a net never gets worse, and is always a time in which I really cleared it.
 11. Leaving a saved try and coming back changes nothing in it.
 12. However the game is stopped, what's saved still opens.
+13. Dropping a try changes no best, and no other net's try.
+14. A try that I've dropped doesn't come back when I quit and start again. A drop is saved as a move
+    is, so a game that can't save can only drop a try until it ends.
 
 ## Other rules
 - The fowler walks only when the mouse runs or gnaws, and never while the player thinks.
@@ -44,7 +49,8 @@ None.
   closes the question, though Ctrl-Z and Ctrl-L still suspend and redraw as they close it.
 - On the page of rules, in the list of nets and while the solution plays, q with a try at stake goes
   back to that try and asks. So does Enter on another net in the list.
-- y gives up only what isn't saved. Coming back finds that net's last saved try, if it has one.
+- Leaving by y gives up only what isn't saved. Coming back finds that net's last saved try, if it
+  has one that I haven't dropped.
 - p on net 1 and n on the last net do nothing, and don't ask.
 - While "Enlarge to 80x24" shows, keys do nothing and aren't kept for later, except Ctrl-C, Ctrl-Z,
   and q when no try is at stake. The page of rules, the list, an open question or a pending Space is
@@ -60,13 +66,20 @@ None.
   win that u brings back says "New best!" again, unless it has been beaten since.
 - In the list, up and down move the mark by one, and left and right by ten, with or without Shift,
   stopping at the ends. A net is "waiting" if its try is unfinished. Opening the list cancels a
-  pending Space.
+  pending Space. "par" begins in the same column on every row, for bests of one to three digits.
+- In the list, x or X drops the marked net's waiting try, even a lost one or the one that I'm on.
+  That net is then whole, with all of its time and nothing for u to take back. The list stays open,
+  the mark stays where it was, and I stay on my own net. On a net that isn't waiting, x does
+  nothing.
+- If that try is at stake, x asks "Drop this try?" below the list. y or Y drops it, and any other
+  key only closes the question. Either way the list stays open.
 - The game saves as soon as it opens, so the page of rules only comes up by itself once.
 - Quitting or Ctrl-C loses nothing, and being killed loses the last second at most. Moves never wait
-  for the disk, but n, p, q, Enter and Ctrl-Z do, so that a write that fails is known in time to
-  ask.
-- A write that fails is tried again at the next move, undo, restart or change of net, and on
-  leaving. Once one works, "Not saving" goes, and the bests that were won meanwhile are saved too.
+  for the disk, but n, p, q, Enter, Ctrl-Z and x on my own net in the list do, so that a write that
+  fails is known in time to ask.
+- A write that fails is tried again at the next move, undo, restart, drop or change of net, and on
+  leaving. Once one works, "Not saving" goes, and the bests that were won and the drops that were
+  made meanwhile are saved too.
 - If what's saved is damaged, can't be read, or holds moves that the rules don't allow, the game
   starts as new, never saves, and leaves the folder untouched.
 - A second game on a folder that's in use starts from what's saved, but never saves, even once the
