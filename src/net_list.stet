@@ -12,6 +12,7 @@ const nets_shown = 19
 const keys_row = 23
 
 const name_width = 23
+const best_width = 12
 const record_width = 21
 
 const key_line = "up, down move by 1 · left, right by 10 · Enter opens · m goes back · q quit"
@@ -38,7 +39,7 @@ pub fn draw(edit stage: Frame, app: App, marked: Number) {
 
 fn describe(progress: Progress, net: Number) -> Text {
   record = if progress.bests.get(net) is some(best) {
-    "{status.describe_best(best)}  par {best.par}"
+    "{status.describe_best(best).pad_end(best_width)}  par {best.par}"
   } else {
     ""
   }

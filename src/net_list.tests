@@ -37,6 +37,19 @@ test "the list has each net's name, stars, best, par and waiting try" {
   ]
 }
 
+test "par begins in the same column for bests of one to three digits" {
+  var player = on_net_6()
+  _ = player.press("m{right.repeat(3)}{up}\r")
+  expect player.press("aaWSAdsSAdsWddSAdAsSwSwSwWawDaaaaDasssassdWAdddW").contains("You took 112")
+
+  lines = player.press("ram").lines() + player.press(left.repeat(3) + up).lines()
+  expect lines.filter(line => line.contains(" par ")) == [
+    "      ► 35  Under the Banyan         ★★★ best 112  par 112  waiting",
+    "         1  The First Thread         ★★★ best 4    par 4",
+    "         5  The Weak and the Strong  ★★☆ best 22   par 20",
+  ]
+}
+
 test "the heading counts nets that are out of view" {
   var player = Player.new(1)
   expect player.press("Dmddddd").lines()[1].trim() == "1 cleared · 1 star"
