@@ -254,6 +254,23 @@ pub fn App.open_marked(edit self) {
   if marked == @level.number { @resume() } else { @leave(:to_net(marked)) }
 }
 
+// A try that's at stake is kept.
+pub fn App.drop_marked(edit self) {
+  :choosing(marked) = @mode else return
+  is_own = marked == @level.number
+  is_waiting = if is_own { @attempt.is_unfinished() } else { @progress.tries.has(marked) }
+  is_at_stake = if is_own { @has_try_at_stake() } else { @is_not_saving }
+  if is_waiting and not is_at_stake { @drop_try(marked) }
+}
+
+fn App.drop_try(edit self, net: Number) {
+  @progress.set_try(net, none)
+  if net == @level.number {
+    @attempt = Attempt.new(@level.puzzle.start)
+    @refusal = none
+  }
+}
+
 pub fn App.resume(edit self) { @mode = :playing }
 
 pub fn App.shown_scene(self) -> read Scene {

@@ -146,6 +146,7 @@ const tries_at_stake: List<Text> = [
   "sddA?",          // reading the rules
   "sddAv",          // watching the solution
   "sddAms",         // in the list of nets
+  "sddAm",          // in the list, with its own net marked
 ]
 
 // Returns each game that u can bring back, oldest first, and then the one that's being played.

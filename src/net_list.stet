@@ -15,7 +15,7 @@ const name_width = 23
 const best_width = 12
 const record_width = 21
 
-const key_line = "up, down move by 1 · left, right by 10 · Enter opens · m goes back · q quit"
+const key_line = "up/down by 1 · left/right by 10 · Enter opens · x drops a try · m back · q quit"
 
 pub fn draw(edit stage: Frame, app: App, marked: Number) {
   progress = app.snapshot()

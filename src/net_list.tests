@@ -1,3 +1,4 @@
+import ./catalog { Number }
 import ./player { Player, keys_for }
 
 const up = "\x1b[A"
@@ -13,6 +14,16 @@ fn rows(screen: Str) -> List<Text> {
 fn marked_net(screen: Str) -> Int? {
   [row] = rows(screen).filter(row => row.starts_with("►")) else return none
   (try row.words().get(1)).to_int()
+}
+
+fn waiting_nets(screen: Str) -> List<Int> {
+  waiting = rows(screen).filter(row => row.ends_with("waiting"))
+  waiting.filter_map(row => row.trim_prefix("► ").cut(' ').0.to_int())
+}
+
+fn fresh_screen(number: Number) -> Text {
+  var player = Player.new(number)
+  player.press("")
 }
 
 // Nets 1 and 5 have been cleared, and there's a step on net 6.
@@ -119,4 +130,70 @@ test "the line of keys and the page of rules mention m" {
   var player = Player.new(1)
   expect player.press("").lines()[23].contains("m nets")
   expect player.press("?").contains("m   open the list of nets")
+}
+
+test "the list's line of keys mentions x, and fits" {
+  var player = Player.new(1)
+  expect player.press("m").lines()[23]
+    == "up/down by 1 · left/right by 10 · Enter opens · x drops a try · m back · q quit"
+}
+
+test "x drops the try on the player's own net, which is then whole" {
+  var player = Player.new(5)
+  expect waiting_nets(player.press(each("sddAr", "sddA", "sddAa", "sddA ", "SD") + "m")) == [5]
+  list = player.press(each("x", "X"))
+  expect marked_net(list) == 5 and waiting_nets(list).is_empty()
+
+  whole = player.press("m")
+  expect whole == fresh_screen(5) and whole.contains("time 32") and player.press("u") == whole
+  expect player.press("s").contains("time 31") and waiting_nets(player.press("m")) == [5]
+}
+
+test "x drops another net's try, and leaves the player and the other tries where they were" {
+  var player = Player.new(4)
+  expect waiting_nets(player.press("dnsddAndm")) == [4, 5, 6]
+  list = player.press("{up}x")
+  expect marked_net(list) == 5 and waiting_nets(list) == [4, 6]
+
+  own = player.press("m")
+  expect own.contains("Net 6:") and own.contains("time 27")
+  whole = player.press("p")
+  expect whole == fresh_screen(5) and player.press("u") == whole
+  kept = player.press("p")
+  expect kept.contains("Net 4:") and kept.contains("time 15")
+  expect player.press("u").contains("time 16")
+}
+
+test "dropping a lost try keeps the best that was won in it" {
+  var player = Player.new(5)
+  expect player.press("swsdWASdWSdWSD").contains("You took 22")
+  loss = player.press("rSD")
+  expect loss.contains("time 21") and loss.contains("Enter to start again")
+
+  list = player.press("mX")
+  expect rows(list)[4] == "► 5 The Weak and the Strong ★★☆ best 22 par 20"
+  expect list.lines()[1].trim() == "1 cleared · 2 stars"
+  whole = player.press("\r")
+  expect whole.contains("time 32") and whole.lines()[1..] == fresh_screen(5).lines()[1..]
+  win = player.press("sdWASdWSdWSD")
+  expect win.contains("New best!") and win.contains("★★★ best 20")
+}
+
+test "x does nothing on a net that isn't waiting, so a won net stays won" {
+  var player = each(Player.new(1), Player.unsaved(1))
+  _ = player.press("ddD")
+  win = player.settle()
+  for keys in ["m", down] {
+    list = player.press(keys)
+    expect player.press("x") == list
+  }
+
+  expect player.press("m") == win and player.press("u").contains("time 5")
+}
+
+test "outside the list, x drops nothing" {
+  var player = Player.new(5)
+  expect player.press("sddAx").contains("time 27")
+  expect player.press(each("?x", "vx")).contains("time 27")
+  expect player.press("u").contains("time 29")
 }

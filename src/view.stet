@@ -46,19 +46,23 @@ fn key_of(event: Event) -> (Key, Bool)? {
   }
 }
 
-// Whether this key can leave the try, or stop the game where it could be killed.
-fn needs_disk(event: Event) -> Bool {
-  event is :key(:char('z'), :ctrl) or key_of(event)?.0 is some(:char('n' | 'p' | 'q') | :enter)
+// Whether this key can leave or drop the player's own try, or stop the game where it could be
+// killed.
+fn needs_disk(app: App, event: Event) -> Bool {
+  pressed = key_of(event)?.0
+  event is :key(:char('z'), :ctrl)
+    or pressed is some(:char('n' | 'p' | 'q') | :enter)
+    or (pressed == :char('x') and app.mode is :choosing(marked) and marked == app.level.number)
 }
 
 fn read_reports(edit app: App) {
   for report in Saver.take_reports() { app.note_write(report) }
 }
 
-// A try is at stake until its write is known to have worked, so a key that leaves it waits for
-// that.
+// A try is at stake until its write is known to have worked, so a key that leaves or drops it
+// waits for that. No report on it is then left to come, which could bring a dropped try back.
 fn handle_and_save(edit app: App, event: Event, is_hidden: Bool) -> Bool {
-  if needs_disk(event) {
+  if needs_disk(app, event) {
     _ = Saver.catch_up()
     read_reports(edit app)
   }
@@ -142,6 +146,7 @@ fn play(edit app: App, key: Key, is_shifted: Bool) {
 fn choose(edit app: App, key: Key) {
   match key {
     :enter => app.open_marked()
+    :char('x') => app.drop_marked()
     :char('m') | :escape => app.resume()
     else => if direction_of(key) is some(direction) { app.move_mark(direction) }
   }

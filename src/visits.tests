@@ -103,6 +103,49 @@ test "a lost try comes back, and a kill loses nothing that's a second old" with 
   })
 }
 
+test "a dropped try doesn't come back after a kill or Ctrl-C" with scenarios {
+  at_home(() => {
+    first = launch("--net 5", [])
+    first.press("sddAndm\x1b[Ax", ["► 5 "])
+    scenarios.wait(2s)
+    first.process.signal(:kill)
+
+    second = launch("", ["Net 6:", "time 27"])
+    waiting = second.press("m", []).lines().filter(line => line.contains("waiting"))
+    expect waiting.size == 1 and waiting[0].contains("► 6 ")
+    second.end("x\x03", exit_code: 130)
+
+    third = launch("", ["Net 6:", "time 28"])
+    third.press("u", ["time 28"])
+    expect not third.press("m", ["► 6 "]).contains("waiting")
+  })
+}
+
+test "a try that's dropped while a slow disk is still writing it stays dropped" with scenarios {
+  at_home(() => {
+    game = launch("--net 5", [])
+    scenarios.set_disk_fault(:slow(300ms))
+    game.process.type_text("sddAmx" + each("\x03", "q", "mnp\x03"))
+    expect game.process.wait_for_exit(30s) is not none
+    scenarios.set_disk_fault(:ok)
+    expect not launch("", ["Net 5:", "time 32"]).press("m", ["► 5 "]).contains("waiting")
+  })
+}
+
+test "a drop whose write fails doesn't come back, and is saved once the disk works" with scenarios {
+  at_home(() => {
+    game = launch("--net 5", [])
+    game.press("sddAm", ["waiting"])
+    scenarios.set_disk_fault(each(:full, :error))
+    expect not game.press("x", ["Not saving"]).contains("waiting")
+    game.press("msn", ["Leave this try?"])
+    game.press("yp", ["Net 5:", "time 32"])
+    scenarios.set_disk_fault(:ok)
+    expect game.end("q") == ""
+    expect not launch("", ["time 32"]).press("m", ["► 5 "]).contains("waiting")
+  })
+}
+
 test "a second game starts from what's saved, and never saves" with scenarios {
   at_home(() => {
     first = launch("--net 5", [])
