@@ -17,7 +17,13 @@ const beats_per_replayed_move = 6
 pub type Exit = quit | to_net(Number)
 
 // The player's own attempt waits, unchanged, while anything else is shown.
-pub type Mode = playing | reading_help | choosing(marked: Number) | watching(Replay) | asking(Exit)
+pub type Mode =
+  | playing
+  | reading_help
+  | choosing(marked: Number)
+  | watching(Replay)
+  | asking(Exit)
+  | asking_to_drop(marked: Number)
 
 pub type App {
   pub readonly level: Level,
@@ -154,8 +160,14 @@ pub fn App.leave(edit self, exit: Exit) {
 }
 
 pub fn App.answer(edit self, is_yes: Bool) {
-  :asking(exit) = @mode else return
-  if is_yes { @go(exit) } else { @resume() }
+  match @mode {
+    :asking(exit) => if is_yes { @go(exit) } else { @resume() }
+    :asking_to_drop(marked) => {
+      if is_yes { @drop_try(marked) }
+      @mode = :choosing(marked)
+    }
+    else => {}
+  }
 }
 
 fn App.go(edit self, exit: Exit) {
@@ -254,13 +266,15 @@ pub fn App.open_marked(edit self) {
   if marked == @level.number { @resume() } else { @leave(:to_net(marked)) }
 }
 
-// A try that's at stake is kept.
+// Asks first if that try is at stake, as they all are while the game isn't saving.
 pub fn App.drop_marked(edit self) {
   :choosing(marked) = @mode else return
   is_own = marked == @level.number
   is_waiting = if is_own { @attempt.is_unfinished() } else { @progress.tries.has(marked) }
+  if not is_waiting { return }
+
   is_at_stake = if is_own { @has_try_at_stake() } else { @is_not_saving }
-  if is_waiting and not is_at_stake { @drop_try(marked) }
+  if is_at_stake { @mode = :asking_to_drop(marked) } else { @drop_try(marked) }
 }
 
 fn App.drop_try(edit self, net: Number) {

@@ -207,7 +207,7 @@ fn Player.state(self) -> (Number, List<Game>, Mode, Bool, Refusal?) {
 }
 
 test "no key changes anything on any screen that's hidden, and only q with nothing at stake quits" {
-  at_stake = tries_at_stake + ["sddAn", "sddAq"]
+  at_stake = tries_at_stake + ["sddAn", "sddAq", "sddAmx"]
   keys = each(at_stake + ["", " ", "w", "?", "v", "m", "sdWASdWSdWSD"])
   size = each((79, 24), (80, 23), (0, 0))
   start = after(5, keys)
@@ -262,4 +262,52 @@ test "once a write fails, every screen says so until a later move's write works"
   expect player.wait(5).contains("Not saving")
   _ = player.press("d")
   expect not player.wait(1).contains("Not saving") and player.press("n").contains("Net 6:")
+}
+
+const drop_question = "Drop this try? y drops it, any other key keeps it."
+
+// Nets 4 and 5 each have a saved try, and then a step on net 5 can't be saved.
+fn with_failed_write() -> Player {
+  var player = Player.new(4)
+  _ = player.press("dnsddA")
+  _ = player.wait(1)
+  player.saver.works = false
+  _ = player.press("d")
+  _ = player.wait(1)
+  player
+}
+
+test "while the game isn't saving, x asks about any waiting try, and y drops just that one" {
+  (keys, marked, own_time, other_time) = each(("m", 5, 32, 15), ("mw", 4, 26, 16))
+  var player = with_failed_write()
+  list = player.press(keys)
+  asked = player.press("x")
+  expect asked.lines()[22].trim() == drop_question and asked.lines()[..22] == list.lines()[..22]
+
+  dropped = player.press(each("y", "Y"))
+  expect dropped.contains("► {marked} ") and dropped.count("waiting") == 1
+  expect not dropped.contains(drop_question) and time_left(player.press("m")) == own_time
+  expect time_left(player.press("py")) == other_time
+}
+
+test "every key but y only closes the question about dropping" {
+  var asked = with_failed_write()
+  list = asked.press(each("m", "mw"))
+  expect asked.press("x").contains(drop_question)
+  for key in all_keys().filter(key => key.lower_ascii() != "y") {
+    var player = Player.unsaved(1)
+    player.app = asked.app
+    expect player.press(key) == list and not player.has_quit()
+    expect player.app.snapshot() == asked.app.snapshot()
+  }
+}
+
+test "x asks if the last move's write turns out to have failed" {
+  var player = Player.new(5)
+  _ = player.press("sdd")
+  player.saver.works = false
+  expect player.press("Amx").contains(drop_question)
+
+  // Its older, saved try is dropped too, so leaving a new one by y doesn't bring that back.
+  expect time_left(player.press("ymsnyp")) == 32
 }

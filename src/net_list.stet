@@ -9,6 +9,7 @@ import ./status
 const heading_row = 1
 const first_row = 3
 const nets_shown = 19
+const question_row = 22
 const keys_row = 23
 
 const name_width = 23
@@ -16,6 +17,7 @@ const best_width = 12
 const record_width = 21
 
 const key_line = "up/down by 1 · left/right by 10 · Enter opens · x drops a try · m back · q quit"
+const question = "Drop this try? y drops it, any other key keeps it."
 
 pub fn draw(edit stage: Frame, app: App, marked: Number) {
   progress = app.snapshot()
@@ -32,6 +34,10 @@ pub fn draw(edit stage: Frame, app: App, marked: Number) {
     number = "{net}"
     line = " ".repeat(number_width - number.size) + "{mark} {number}  {describe(progress, net)}"
     stage.put(0, first_row + row, line, style)
+  }
+
+  if app.mode is :asking_to_drop(_) {
+    paint.centered(edit stage, question_row, question, paint.alarm)
   }
 
   paint.centered(edit stage, keys_row, key_line, paint.faint)

@@ -71,6 +71,38 @@ fn reopened(player: Player) -> Player {
   again
 }
 
+// The player drops tries and quits at random, and is checked against a plain record of the steps
+// that wait on each net.
+test "a drop clears just the marked net's try, for good" (seed: u64) {
+  var player = Player.new(1), rng = random.new(seed), steps = [0, 0, 0], own = 0
+  _ = player.press("ddDuuu")
+  for _ in 0..30 {
+    marked = rng.below(steps.size)
+    open_at_marked = "ma{"s".repeat(marked)}"
+    match rng.below(4) {
+      0 => {
+        _ = player.press("dr")
+        steps[own] += 2
+      }
+      1 => {
+        _ = player.press("{open_at_marked}\r")
+        own = marked
+      }
+      2 => {
+        _ = player.press("{open_at_marked}xm")
+        steps[marked] = 0
+      }
+      else => player = reopened(player)
+    }
+
+    rows = player.press("m").lines()[3..6].map(row => copy row)
+    for at, row in rows { expect row.ends_with("waiting") == (steps[at] > 0) }
+    expect rows[0].contains("★★★ best 4")
+    expect title(player.press("m")).starts_with("Net {own + 1}:")
+    expect player.app.attempt.history.size == steps[own]
+  }
+}
+
 // One player never quits, and the other quits at random. Both are checked against a plain record of
 // the wins that the screen has announced.
 test "quitting changes nothing that's seen, and each best is the quickest win" (seed: u64) {

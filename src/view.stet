@@ -110,7 +110,7 @@ fn handle(edit app: App, event: Event, is_hidden: Bool) -> Bool {
 
   if is_hidden {
     if key == :char('q') and not app.has_try_at_stake() { app.leave(:quit) }
-  } else if app.mode is :asking(_) {
+  } else if app.mode is :asking(_) | :asking_to_drop(_) {
     app.answer(is_yes: key == :char('y'))
   } else if key == :char('q') {
     app.leave(:quit)
@@ -167,7 +167,7 @@ fn draw(edit screen: Frame, app: App, is_hidden: Bool) {
   var stage = paint.blank((paint.columns, paint.rows))
   if app.mode is :reading_help {
     help.draw(edit stage)
-  } else if app.mode is :choosing(marked) {
+  } else if app.mode is :choosing(marked) | :asking_to_drop(marked) {
     net_list.draw(edit stage, app, marked)
   } else {
     board.draw(edit stage, app.shown_scene(), app.has_teeth_bared and app.mode is :playing)
