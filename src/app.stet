@@ -124,6 +124,29 @@ pub spec fn App.has_saved_try(self) -> Bool {
     and kept.steps_to_best == @attempt.steps_to_best
 }
 
+pub spec fn App.is_waiting(self, net: Number) -> Bool {
+  if net == @level.number { @has_unfinished_try() } else { @progress.tries.has(net) }
+}
+
+// Whether the try that waits on this net is saved, and the last write worked.
+pub spec fn App.has_saved_try_at(self, net: Number) -> Bool {
+  if net == @level.number { @has_saved_try() } else { not @is_not_saving }
+}
+
+// Whether this net's try is gone, with the player's place, the bests and every other try as they
+// were earlier.
+pub spec fn App.has_dropped_only(self, net: Number, earlier: App) -> Bool {
+  is_whole = @attempt.scene.game == @level.puzzle.start and @attempt.history.is_empty()
+  @progress.try_at(net) is none
+    and identical(@level, earlier.level)
+    and @has_quit == earlier.has_quit
+    and identical(@progress.bests, earlier.progress.bests)
+    and (if net == @level.number { is_whole } else { identical(@attempt, earlier.attempt) })
+    and every other: Number {
+      other == net or @progress.try_at(other) == earlier.progress.try_at(other)
+    }
+}
+
 // Whether each best is as it was earlier, or is the quicker time in which this net now stands won.
 pub spec fn App.keeps_bests_of(self, earlier: App) -> Bool {
   every net: Number {
@@ -278,6 +301,8 @@ pub fn App.drop_marked(edit self) {
 }
 
 fn App.drop_try(edit self, net: Number) {
+  claim @has_dropped_only(net, old self)
+
   @progress.set_try(net, none)
   if net == @level.number {
     @attempt = Attempt.new(@level.puzzle.start)

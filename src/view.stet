@@ -74,15 +74,29 @@ fn handle_and_save(edit app: App, event: Event, is_hidden: Bool) -> Bool {
   is_taken
 }
 
+// The net whose try the player gives up by this key, if any.
+spec fn net_to_drop(app: App, pressed: Key?) -> Number? {
+  if app.mode is :asking_to_drop(marked) and pressed == :char('y') { return marked }
+  :choosing(marked) = app.mode else return none
+  if pressed == :char('x') and app.is_waiting(marked) and app.has_saved_try_at(marked) {
+    marked
+  } else {
+    none
+  }
+}
+
 // Returns false for Ctrl keys that the game has no use for, so Ctrl-C and Ctrl-Z work as usual.
 fn handle(edit app: App, event: Event, is_hidden: Bool) -> Bool {
   spec pressed = key_of(event)?.0
   spec is_undo = pressed == :char('u') or pressed == :backspace
   spec is_yes = (old app).mode is :asking(_) and pressed == :char('y')
+  spec dropped = if is_hidden { none } else { net_to_drop(old app, pressed) }
+  spec is_yes_to_own_drop =
+    (old app).mode == :asking_to_drop((old app).level.number) and pressed == :char('y')
   spec is_at_stake = (old app).has_unfinished_try() and not (old app).has_saved_try()
 
   // No single key loses a try that's at stake.
-  claim if is_at_stake and not is_undo and not is_yes {
+  claim if is_at_stake and not is_undo and not is_yes and not is_yes_to_own_drop {
     app.holds_try_of(old app) and app.has_quit == (old app).has_quit
   }
 
@@ -91,9 +105,31 @@ fn handle(edit app: App, event: Event, is_hidden: Bool) -> Bool {
   // No key makes a best worse, and a best only ever changes to the time of a win that stands.
   claim app.keeps_bests_of(old app)
 
-  // No key changes what's kept of another net's try, or of an unfinished one that it leaves.
+  // Short of dropping it, no key changes what's kept of another net's try, or of an unfinished one
+  // that it leaves.
   claim every net: Number {
-    if net != (old app).level.number or (old app).has_unfinished_try() {
+    if dropped != net and (net != (old app).level.number or (old app).has_unfinished_try()) {
+      app.progress.try_at(net) == (old app).progress.try_at(net)
+    }
+  }
+
+  // A drop takes that try and nothing else, and the list stays open at its net.
+  claim if dropped is some(net) {
+    app.has_dropped_only(net, old app) and app.mode == :choosing(net)
+  }
+
+  // On a net that isn't waiting, x does nothing.
+  claim if pressed == :char('x')
+      and (old app).mode is :choosing(net)
+      and not (old app).is_waiting(net) {
+    identical(app, old app)
+  }
+
+  // While the game isn't saving, only the answer to a question can cost a waiting net its kept try.
+  claim every net: Number {
+    if (old app).is_not_saving
+        and (old app).is_waiting(net)
+        and (old app).mode != :asking_to_drop(net) {
       app.progress.try_at(net) == (old app).progress.try_at(net)
     }
   }
