@@ -132,7 +132,18 @@ fn play_long_career(folder: Path) {
 
   // A key that's held repeats about every 30 ms.
   expect_within(3s, "100 undos", () => visit.press("{"u".repeat(100)}?", "Press any key to play."))
+  visit.press("xm", "► 501")
+
+  // These are the player's own try, and those of the 100 nets before it.
+  expect_within(3s, "101 drops", () => visit.press("x{"wx".repeat(100)}w", "► 400"))
   visit.end("q")
+
+  saved = save_file.decode(io.read("{folder}/mouse-net/progress")) else panic("it doesn't open")
+  if saved.tries.keys().sorted() != List.filled_by(400, at => at + 1) {
+    panic("the tries that are left aren't those of nets 1 to 400")
+  }
+
+  if saved.bests != long_career().bests { panic("a best has changed") }
 }
 
 fn main() {
