@@ -4,6 +4,8 @@
 - Should x drop a try without asking while "Not saving" shows? The ticket has x drop it "there and
   then", but every unfinished try is then at stake, and rule 8 lets no single key lose one. Rule 8
   is kept, so x asks first, on any waiting net. A game that's saving never asks.
+- Should a game that can't save refuse to drop a try? For now it drops it, but if no later write
+  works, the try that's on the disk is back at the next start. The game says that it couldn't save.
 
 ## Rules that must always hold
 1. A piece lifts exactly when it has no peg and its doves' combined strength covers its weight,
@@ -22,8 +24,8 @@
 11. Leaving a saved try and coming back changes nothing in it.
 12. However the game is stopped, what's saved still opens.
 13. Dropping a try changes no best, and no other net's try.
-14. A try that I've dropped doesn't come back when I quit and start again. A drop is saved as a move
-    is, so a game that can't save can only drop a try until it ends.
+14. A try that I've dropped doesn't come back when I quit and start again, so long as the game could
+    save the drop. It's saved as a move is.
 
 ## Other rules
 - The fowler walks only when the mouse runs or gnaws, and never while the player thinks.
