@@ -291,6 +291,10 @@ pub fn App.open_marked(edit self) {
 
 // Asks first if that try is at stake, as they all are while the game isn't saving.
 pub fn App.drop_marked(edit self) {
+  claim if (old self).has_unfinished_try() and not (old self).has_saved_try() {
+    identical(@attempt, old @attempt) and identical(@level, old @level)
+  }
+
   :choosing(marked) = @mode else return
   is_own = marked == @level.number
   is_waiting = if is_own { @attempt.is_unfinished() } else { @progress.tries.has(marked) }

@@ -164,6 +164,12 @@ fn handle(edit app: App, event: Event, is_hidden: Bool) -> Bool {
 
 fn play(edit app: App, key: Key, is_shifted: Bool) {
   claim app.keeps_bests_of(old app)
+  claim if (old app).has_unfinished_try()
+      and not (old app).has_saved_try()
+      and key != :char('u')
+      and key != :backspace {
+    app.holds_try_of(old app)
+  }
 
   match key {
     :char(' ') => app.toggle_teeth()
@@ -180,6 +186,10 @@ fn play(edit app: App, key: Key, is_shifted: Bool) {
 }
 
 fn choose(edit app: App, key: Key) {
+  claim if (old app).has_unfinished_try() and not (old app).has_saved_try() {
+    app.holds_try_of(old app)
+  }
+
   match key {
     :enter => app.open_marked()
     :char('x') => app.drop_marked()
