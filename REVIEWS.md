@@ -46,3 +46,57 @@ README.md now calls these jobs only tested.
 - What's sent for saving is the game as it was before the key.
 - "Drop this try?" asks about the player's own net instead of the marked one, so y drops the wrong
   try.
+
+## 2027-01-09, at f782837
+**Two bugs found, both on a slow disk.** Neither showed at this disk's own speed. To slow it, run
+the built program on a new folder like this, with CALL as given below:
+
+    strace -f -o /dev/null -e inject=CALL:delay_enter=1s tmp/main --net 5 --save FOLDER
+
+### Bugs
+1. **Keys typed behind "Enlarge to 80x24" are kept for later, and can drop a try for good.** CALL is
+   `fsync`, and the keys are 0.2 s apart.
+   - Input: type `sddAm`, and shrink the terminal to 60 by 20. Once "Enlarge to 80x24" shows, type
+     `xx`, and enlarge it half a second later.
+   - Right answer: net 5 is still waiting, with 27 left. NOTES.md's rule 9 is "Nothing that I type
+     while the game is hidden changes my try", and it says that such keys "aren't kept for later".
+   - What it did: the try was dropped without a question. After q and a new start, net 5 is whole,
+     with 32.
+   - Outside the list it's the same. `sddA`, shrink, Enter, `d` and enlarge leave 26, and should
+     leave 27. Hidden `nmx` drops the try. With 0.1 s for each sync, and keys 0.03 s apart, hidden
+     `ndr` restarts the net. A hidden `x` alone, or `da`, rightly does nothing.
+2. **Moves wait for the disk if it's slow at anything but syncing,** as a network folder can be.
+   CALL is `renameat`.
+   - Input: type `sddA`, each key 0.2 s after the last one shows.
+   - Right answer: each move shows at once. NOTES.md says "Moves never wait for the disk".
+   - What it did: each move after the first took about 0.8 s to show. With 50 ms for each `openat2`
+     instead, each took 0.2 s. With only `fsync` slow, they show at once.
+
+### For the owner to decide
+The first review's five questions are still open.
+1. **Should two machines be able to share a folder?** `stet doc io.lock` says that on NFS and SMB a
+   folder's lock may only keep out games on the same machine. I imitated that by starting a second
+   game with `inject=flock:retval=0`, and had no real share to try. Win net 1 (`ddD`) in the first
+   game and quit, then move in the second and quit. Neither shows "Not saving" or prints anything,
+   and the next start has "0 cleared". That goes against rule 10, if such folders count.
+2. **On a slow disk, should Ctrl-C end the game at once, or lose nothing?** Both are promised, and
+   it does the second. Just after two moves it took 3.6 s to end with 1 s for each sync, and 29 s
+   with 12 s. From 3 s a sync it also printed "cleanup failed: …", although all was saved.
+3. **Should the game say when saving has fallen behind?** A kill is to lose "the last second at
+   most". With 0.5 s for each sync, a kill 1.1 s after `sddA` lost `ddA`. With 2 s, SIGTERM just
+   after `sddA` lost `ddA` too, and printed "Couldn't save". "Not saving" doesn't show beforehand.
+4. **Should an arrow that arrives in two parts be able to gnaw?** On a poor connection, Up can come
+   as Esc and then `[A`. After `sd` on net 5, a gap of 45 ms runs up, but one of 80 ms is read as
+   Shift-A, and gnaws left. u takes it back.
+
+### Also tried, with nothing wrong
+- Nets 27 to 126, and 100 random ones up to the last, read back from the screen and played at random
+  until they were lost. After each of 3,749 moves, the knots, cords, clock, flock, sums and ending
+  matched a separate model. A release build starts each with the same net, par and time.
+- Watching the solution to its end on 13 nets, with a Space pending. Three minutes left idle.
+- Function keys, mouse reports and terminal replies, 3,000 arrows at once, keys typed behind q or
+  Ctrl-C, resizing while suspended, and a terminal that stops reading.
+- A link at each level of the usual folder, odd names for `--save`, and a disk without locks.
+
+A power cut still hasn't been tried. The system calls are in the right order for one: sync the new
+file, rename it, and sync the folder.
