@@ -176,6 +176,51 @@ test "a damaged folder is left untouched, and the game starts as new" with scena
   })
 }
 
+// Returns the saved file from another folder, where net 1 has been cleared.
+fn make_backup() -> List<u8> {
+  launch("--save other --net 1", []).end("ddDq")
+  scenarios.read_file_bytes("other/progress") else panic("it wasn't saved")
+}
+
+const after_restore = [
+  "Couldn't save in /home/ann/.local/share/mouse-net: something else has changed its saved file.",
+  "To come back to this net, add --net 2",
+]
+
+test "a backup that's restored during a game is left untouched" with scenarios {
+  at_home(() => {
+    (backup, game) = (make_backup(), launch("--net 2", ["time 18"]))
+    scenarios.write_file(saved_file, backup)
+    expect game.end("q").replace("\n", "") == after_restore.join("")
+    expect scenarios.read_file_bytes(saved_file) == backup
+    launch("", []).press("m", ["1 cleared · 3 stars"])
+  })
+}
+
+test "a move after a backup is restored shows that the game has stopped saving" with scenarios {
+  at_home(() => {
+    (backup, game) = (make_backup(), launch("--net 2", ["time 18"]))
+    scenarios.write_file(saved_file, backup)
+    game.press("d", ["time 17", "Not saving"])
+    game.press("u", ["time 18", "Not saving"])
+    game.press("d", ["time 17", "Not saving"])
+    game.press("q", ["Leave this try?"])
+    expect game.end("y").replace("\n", "") == after_restore.join("")
+    expect scenarios.read_file_bytes(saved_file) == backup
+  })
+}
+
+test "a saved file that's removed during a game is written again" with scenarios {
+  at_home(() => {
+    game = launch("--net 1", [])
+    game.press("ddDnnnns", ["Net 5:", "time 31"])
+    scenarios.remove_file(saved_file)
+    expect not game.press("d", ["time 30"]).contains("Not saving")
+    expect game.end("q") == ""
+    launch("", ["Net 5:", "time 30"]).press("m", ["1 cleared · 3 stars"])
+  })
+}
+
 test "a game plays on if its folder is an ordinary file" with scenarios {
   at_home(() => {
     scenarios.write_file("notes", "hello")
