@@ -87,3 +87,86 @@ test "a power cut at any point in a save leaves the old progress or the new" {
   Disk.restart(each(0..10))
   expect saved_net() == 4 or (saved_net() == 3 and trouble is not none)
 }
+
+// What something else may put in the saved file's place.
+type Intruder = older_save | other_save | nonsense | empty
+
+fn Intruder.contents(self) -> List<u8> {
+  match self {
+    :older_save => save_file.encode(Progress.new(1))
+    :other_save => save_file.encode(Progress.new(1000))
+    :nonsense => copy "hello".bytes
+    :empty => []
+  }
+}
+
+// A write makes fewer calls on the disk than this.
+const most_calls = 60
+
+type Call = Int where 0 <= it < most_calls
+
+type Happening =
+  | move
+  | save
+  | save_failing_at(Call)
+  | intrude(Intruder)
+  | remove_file
+  | remove_folder
+
+type Happenings = List<Happening> where it.size <= 20
+
+test "a game saves until it meets a file that isn't its own, and never touches one" (
+  happenings: Happenings,
+) {
+  var folder = open(), net = 2, has_intruder = false, has_met_one = false, may_have_met_one = false
+  expect folder.save(Progress.new(1)) is none and folder.save(Progress.new(2)) is none
+  for happening in happenings + [Happening.save] {
+    before = Fs.files
+    match happening {
+      :move => net += 1
+      :save => {
+        is_saved = folder.save(Progress.new(net)) is none
+        has_met_one = has_met_one or has_intruder
+        expect if has_met_one { not is_saved } else { is_saved or may_have_met_one }
+        expect if is_saved { saved_net() == net } else { Fs.files == before }
+      }
+      :save_failing_at(call) => {
+        Fs.failing_calls = [call]
+        is_saved = folder.save(Progress.new(net)) is none
+        Fs.failing_calls = []
+        may_have_met_one = may_have_met_one or has_intruder
+        if is_saved { expect saved_net() == net }
+        if has_intruder or has_met_one { expect not is_saved and Fs.files == before }
+      }
+      :intrude(intruder) => {
+        Fs.write_file(file, intruder.contents())
+        has_intruder = true
+      }
+      :remove_file | :remove_folder => {
+        if happening is :remove_file {
+          io.remove("games/mouse/progress")
+        } else {
+          io.remove_tree("games")
+        }
+
+        has_intruder = false
+      }
+    }
+  }
+}
+
+test "the game's own writes never count against it, wherever two in a row fail" {
+  var folder = open()
+  if each(true, false) { expect folder.save(Progress.new(1)) is none }
+  first_call = each(0..most_calls)
+  for second_call in 0..most_calls {
+    for net, call in [first_call, second_call] {
+      Fs.failing_calls = [call]
+      trouble = folder.save(Progress.new(net + 2))
+      expect trouble is none or (trouble is some(:disk(_)) and call < most_calls - 1)
+    }
+
+    Fs.failing_calls = []
+    expect folder.save(Progress.new(4)) is none and saved_net() == 4
+  }
+}
