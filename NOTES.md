@@ -26,6 +26,7 @@
 13. Dropping a try changes no best, and no other net's try.
 14. A try that I've dropped doesn't come back when I quit and start again, so long as the game could
     save the drop. It's saved as a move is.
+15. The game never writes over a saved file that something else put there before that write began.
 
 ## Other rules
 - The fowler walks only when the mouse runs or gnaws, and never while the player thinks.
@@ -86,6 +87,10 @@
   starts as new, never saves, and leaves the folder untouched.
 - A second game on a folder that's in use starts from what's saved, but never saves, even once the
   first has ended. Nor does a game that finds that another has saved there since it started.
+- Before each write, the game reads the saved file. If that isn't what it last read or wrote, byte
+  for byte, it shows "Not saving", never saves again, and leaves the folder free for a new game. Its
+  own writes never count against it, even failed ones. A file that's been removed is written again.
+  One that can't be read is left alone, and that counts as a write that failed.
 - A game that can't save prints why as it ends, with the folder, and then the line about `--net`,
   even on net 1. A game that can save prints nothing.
 - With 500 nets cleared and a try of 2,000 steps, starting and opening the list each take under a

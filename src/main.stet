@@ -15,6 +15,9 @@ import ./save_folder { SaveFolder, Trouble }
 import ./saver { Background, Saver }
 import ./view
 
+// Nothing else writes the saved file, so that function's claims cover the whole program.
+claim never uses files except [files.read, SaveFolder.save]
+
 // Gnaw a fowler's net into pieces that the trapped doves can lift.
 data Options {
   net: catalog.Number?,  // skip the opening page, and start at this net

@@ -6,7 +6,7 @@ import ./progress { Progress }
 import ./save_file
 
 // Why the game isn't saving.
-pub type Trouble = no_home | in_use | damaged | disk(FsError)
+pub type Trouble = no_home | in_use | changed | damaged | disk(FsError)
 
 // The lock on the folder, and which folder that was, in case another has taken its name since.
 type Hold { _lock: io.Lock, folder: Stat }
@@ -15,6 +15,8 @@ pub type SaveFolder {
   path: Path?,
   // What the file held when this game last read or wrote it.
   contents: List<u8>? = none,
+  // What its last write held, if that failed, since it may have replaced the file all the same.
+  unconfirmed: List<u8>? = none,
   hold: Hold? = none,
   // Once this is set, nothing is ever written.
   ban: Trouble? = none,
@@ -38,13 +40,42 @@ fn read(folder: Path) -> List<u8>? {
 // Replaces all that's saved at once, so that no way of stopping leaves a part. Returns none if it
 // worked.
 pub fn SaveFolder.save(edit self, progress: Progress) -> Trouble? {
+  // It only writes where it has just found no file, or one that this game read or wrote.
+  claim before io.save(_, _, _) {
+    last read(_) returned found
+      and (found is none or found == old @contents or found == old @unconfirmed)
+  }
+
+  // Once it has found any other file, it never writes again.
+  claim if any read(_) returned some(found) {
+    found != old @contents and found != old @unconfirmed
+  } {
+    @ban is not none and result is not none
+  }
+
+  claim if old @ban is not none { io.save never called and @ban == old @ban }
+
   path = @path else return :no_home
+  if @ban is not none { return @ban }
   {
-    if @ban is none and not @holds(path) { @take_hold(path) }
+    was_held = @holds(path)
+    if not was_held { @take_hold(path) }
     if @ban is not none { return @ban }
+
+    if read(path) is some(found) {
+      if found != @contents and found != @unconfirmed {
+        @ban = if was_held { :changed } else { :in_use }
+        @hold = none
+        return @ban
+      }
+
+      @contents = found
+    }
+
     contents = save_file.encode(progress)
+    @unconfirmed = contents
     io.save(file_in(path), contents)
-    @contents = contents
+    @contents = @unconfirmed.take()
   } catch e {
     return :disk(e.reason)
   }
@@ -56,7 +87,7 @@ fn SaveFolder.holds(self, path: Path) -> Bool {
   @hold is some(hold) and io.stat(path) is some(folder) and folder.is_same_file(hold.folder)
 }
 
-// If another game has the folder, or has saved there since this one looked, this one is banned.
+// If another game has the folder, this one is banned.
 fn SaveFolder.take_hold(edit self, path: Path) {
   io.make_folders(path)
   lock = io.lock("{path}/", 0s) catch io.Error { reason: :busy, .. } {
@@ -65,17 +96,14 @@ fn SaveFolder.take_hold(edit self, path: Path) {
   }
 
   folder = io.stat(path) else fail io.error(path, :missing)
-  if read(path) is some(found) and found != @contents {
-    @ban = :in_use
-  } else {
-    @hold = Hold { _lock: lock, folder }
-  }
+  @hold = Hold { _lock: lock, folder }
 }
 
 pub fn SaveFolder.explain(self, trouble: Trouble) -> Text {
   why = match trouble {
     :no_home => "HOME isn't set, and --save didn't name one"
     :in_use => "another game is using it, or was"
+    :changed => "something else has changed its saved file"
     :damaged => "what's saved there is damaged"
     :disk(reason) => "{reason}"
   }
