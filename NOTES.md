@@ -91,6 +91,8 @@
   for byte, it shows "Not saving", never saves again, and leaves the folder free for a new game. Its
   own writes never count against it, even failed ones. A file that's been removed is written again.
   One that can't be read is left alone, and that counts as a write that failed.
+- A try isn't saved once the file that held it has been replaced. So with an unfinished try, the
+  keys that wait for the disk have the file checked too, and then ask.
 - A game that can't save prints why as it ends, with the folder, and then the line about `--net`,
   even on net 1. A game that can save prints nothing.
 - With 500 nets cleared and a try of 2,000 steps, starting and opening the list each take under a

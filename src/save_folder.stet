@@ -17,6 +17,8 @@ pub type SaveFolder {
   contents: List<u8>? = none,
   // What its last write held, if that failed, since it may have replaced the file all the same.
   unconfirmed: List<u8>? = none,
+  // Whether it has written, and its last write worked.
+  is_synced: Bool = false,
   hold: Hold? = none,
   // Once this is set, nothing is ever written.
   ban: Trouble? = none,
@@ -38,7 +40,7 @@ fn read(folder: Path) -> List<u8>? {
 }
 
 // Replaces all that's saved at once, so that no way of stopping leaves a part. Returns none if it
-// worked.
+// worked, or if the last write saved just this and is still there.
 pub fn SaveFolder.save(edit self, progress: Progress) -> Trouble? {
   // It only writes where it has just found no file, or one that this game read or wrote.
   claim before io.save(_, _, _) {
@@ -62,6 +64,7 @@ pub fn SaveFolder.save(edit self, progress: Progress) -> Trouble? {
     if not was_held { @take_hold(path) }
     if @ban is not none { return @ban }
 
+    contents = save_file.encode(progress)
     if read(path) is some(found) {
       if found != @contents and found != @unconfirmed {
         @ban = if was_held { :changed } else { :in_use }
@@ -69,13 +72,13 @@ pub fn SaveFolder.save(edit self, progress: Progress) -> Trouble? {
         return @ban
       }
 
+      if @is_synced and found == contents { return none }
       @contents = found
     }
 
-    contents = save_file.encode(progress)
-    @unconfirmed = contents
+    (@unconfirmed, @is_synced) = (contents, false)
     io.save(file_in(path), contents)
-    @contents = @unconfirmed.take()
+    (@contents, @unconfirmed, @is_synced) = (contents, none, true)
   } catch e {
     return :disk(e.reason)
   }

@@ -79,6 +79,16 @@ test "a folder that's removed during a game is made and held again" {
   expect second.save(Progress.new(9)) == :in_use
 }
 
+test "what's saved already isn't written again, unless it has gone" {
+  var folder = open()
+  expect folder.save(Progress.new(3)) is none
+  Fs.free_bytes = 0
+  expect folder.save(Progress.new(3)) is none
+
+  io.remove("games/mouse/progress")
+  expect folder.save(Progress.new(3)) is none and saved_net() == 3
+}
+
 test "a power cut at any point in a save leaves the old progress or the new" {
   var folder = open()
   expect folder.save(Progress.new(3)) is none

@@ -63,6 +63,8 @@ fn read_reports(edit app: App) {
 // waits for that. No report on it is then left to come, which could bring a dropped try back.
 fn handle_and_save(edit app: App, event: Event, is_hidden: Bool) -> Bool {
   if needs_disk(app, event) {
+    // The file that held the try may have been replaced or removed since.
+    if app.attempt.is_unfinished() and not app.is_not_saving { Saver.send(app.snapshot()) }
     _ = Saver.catch_up()
     read_reports(edit app)
   }

@@ -210,6 +210,16 @@ test "a move after a backup is restored shows that the game has stopped saving" 
   })
 }
 
+test "a try is at stake once the file that held it has been replaced" with scenarios {
+  at_home(() => {
+    (backup, game) = (make_backup(), launch("--net 2", []))
+    game.press("d", ["time 17"])
+    scenarios.write_file(saved_file, backup)
+    game.press(each("q", "n", "p", "ms\r"), ["Leave this try?", "Not saving", "time 17"])
+    expect scenarios.read_file_bytes(saved_file) == backup
+  })
+}
+
 test "a saved file that's removed during a game is written again" with scenarios {
   at_home(() => {
     game = launch("--net 1", [])
