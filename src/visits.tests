@@ -275,6 +275,19 @@ test "q asks if the last move's write fails, and the next move's write is tried"
   })
 }
 
+test "Ctrl-C waits for a very slow disk, and prints nothing once all is saved" with scenarios {
+  at_home(() => {
+    game = launch("--net 5", [])
+    scenarios.set_disk_fault(:slow(3s))
+    game.press("s", [])
+    game.process.type_text("d\x03")
+    expect game.process.wait_for_exit(1m) == 130
+    expect game.screen().trim() == ""
+    scenarios.set_disk_fault(:ok)
+    _ = launch("", ["Net 5:", "time 30"])
+  })
+}
+
 test "a signal loses nothing, even on a slow disk" with scenarios {
   at_home(() => {
     game = launch("--net 5", [])

@@ -1,62 +1,12 @@
 // Types into the built program, PROGRAM, on a terminal of its own, and checks what it draws.
 // Whole screens are tested in src/view.tests.
-import exec
 import io
-import settings
-import system
 import tasks
-import extra/tui
 import /src/attempt { Step, Try }
 import /src/catalog
 import /src/progress { Progress, Score }
 import /src/save_file
-
-// One run of the program. `screen` is a terminal emulator.
-type Visit { child: exec.Child, screen: tui.Pane }
-
-// Starts the program, with this folder for the user's data.
-fn Visit.new(folder: Path) -> Visit {
-  program = settings.program("PROGRAM") else panic("PROGRAM isn't set")
-  options = exec.Start {
-    input: :terminal,
-    output: :terminal,
-    settings: [exec.EnvVar { name: "XDG_DATA_HOME", value: system.any_setting(folder.display()) }],
-    rows: 24,
-    columns: 80,
-    input_permit: exec.any_input(),
-  }
-
-  :started(child) = exec.start(program, options) else panic("it didn't start")
-  Visit { child, screen: tui.Pane.new(80, 24, 0) }
-}
-
-// Types these keys, and plays the program's output on the screen until that shows `text`.
-fn Visit.press(edit self, keys: Str, text: Str) {
-  terminal = Exec.stream(@child, :input) else panic("it has no terminal")
-  terminal.add(keys.bytes)
-  while not @screen.frame(0).text().contains(text) {
-    output = tasks.limit_waits(10s, () => terminal.next()) catch _ { none }
-    _ = @screen.push(output else panic("it didn't show {text}, but {@screen.frame(0).text()}"))
-  }
-}
-
-// Types these keys 2,000 times, each of which leaves the screen showing `text`.
-fn Visit.press_often(edit self, keys: Str, text: Str) {
-  for _ in 0..10 {
-    // Opening the rules shows that these keys have all been read.
-    @press("{keys.repeat(200)}?", "Press any key to play.")
-    @press("x", text)
-  }
-}
-
-fn Visit.end(take self, keys: Str) {
-  terminal = Exec.stream(@child, :input) else panic("it has no terminal")
-  terminal.add(keys.bytes)
-
-  // Read to the end, since it can't end while the terminal's buffer is full.
-  while tasks.limit_waits(10s, () => terminal.next()) is not none {}
-  if not exec.wait_for_end(@child) is :exited(0) { panic("it didn't end cleanly") }
-}
+import ./visit { Visit, expect_within }
 
 fn play_far(folder: Path) {
   var first = Visit.new(folder)
@@ -112,14 +62,6 @@ fn long_career() -> Progress {
   steps = List.filled_by(2000, at => if at % 2 == 0 { step } else { :restart })
   progress.set_try(501, Try { start: puzzle.start, steps })
   progress
-}
-
-fn expect_within<E>(limit: Duration, job: Str, work: fn() fails E) {
-  began = Clock.monotonic()
-  work()
-  taken = Clock.monotonic() - began
-  Console.print("{job} took {taken}")
-  if taken > limit { panic("{job} took {taken}") }
 }
 
 fn play_long_career(folder: Path) {
