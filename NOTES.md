@@ -77,9 +77,12 @@
 - If that try is at stake, x asks "Drop this try?" below the list. y or Y drops it, and any other
   key only closes the question. Either way the list stays open.
 - The game saves as soon as it opens, so the page of rules only comes up by itself once.
-- Quitting or Ctrl-C loses nothing, and being killed loses the last second at most. Moves never wait
-  for the disk, but n, p, q, Enter, Ctrl-Z and x on my own net in the list do, so that a write that
-  fails is known in time to ask.
+- Quitting or Ctrl-C loses nothing. Both wait for the disk however long it takes, and print nothing
+  if all was saved. A signal waits five seconds at most.
+- A kill or a signal loses the last second at most, unless the disk is slow, when it can lose more.
+  The screen doesn't warn of that.
+- Moves never wait for the disk, but n, p, q, Enter, Ctrl-Z and x on my own net in the list do, so
+  that a write that fails is known in time to ask.
 - A write that fails is tried again at the next move, undo, restart, drop or change of net, and on
   leaving. Once one works, "Not saving" goes, and the bests that were won and the drops that were
   made meanwhile are saved too.

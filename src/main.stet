@@ -54,7 +54,7 @@ fn play(edit app: App, edit folder: SaveFolder) -> (ui.Ending, Trouble?) {
   (_, (ending, played)) =
     tasks.race(() => saver.keep_writing(edit folder), () => run_view(copy app))
   app = played
-  (ending, as_cleanup(() => folder.save(app.snapshot())))
+  (ending, tasks.uncanceled(forever, () => folder.save(app.snapshot())))
 }
 
 // Takes over the terminal, plays, and then puts the terminal back.

@@ -29,7 +29,7 @@ test "q asks before it ends a try, and y then quits" {
   expect main() == 0 and Stdout.out.contains("Leave this try?")
 }
 
-test "Ctrl-C ends the game at once, even with a try at stake" {
+test "Ctrl-C ends the game without asking, even with a try at stake" {
   run_as_written()
   Env.arguments = ["--net", "5"]
   Stdin.after(1s, each("sddA", "sddAv", "sddA?", "sddAn"))

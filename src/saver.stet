@@ -55,9 +55,13 @@ pub Background is Saver {
   fn take_reports(self) -> List<Report> { Outbox.take_reports() }
 }
 
-// A write that has begun is finished, even if the task is canceled.
+// A write that has begun is finished, however long it takes, even if the task is canceled.
 pub fn write(edit folder: SaveFolder, take progress: Progress) -> Report {
-  if as_cleanup(() => folder.save(progress)) is none { :written(progress) } else { :failed }
+  if tasks.uncanceled(forever, () => folder.save(progress)) is none {
+    :written(progress)
+  } else {
+    :failed
+  }
 }
 
 // Writes what the Background is sent, until it's canceled.
