@@ -4,7 +4,9 @@ import exec
 import io
 import settings
 import tasks
-import ./visit { Visit }
+import ./visit { Visit, expect_within }
+
+const slow_calls: List<(Text, Duration)> = [("renameat", 1s), ("openat2", 1s)]
 
 // Starts on net 5, with this delay before each of these system calls.
 fn start_slowed(folder: Path, call: Str, delay: Duration) -> Visit {
@@ -16,15 +18,30 @@ fn start_slowed(folder: Path, call: Str, delay: Duration) -> Visit {
   game
 }
 
+fn expect_saved(folder: Path, text: Str) {
+  var again = Visit.new(folder)
+  again.press("", text)
+  again.end("q")
+}
+
 fn interrupt_slow_syncs(folder: Path) {
   var game = start_slowed(folder, "fsync", 3s)
   game.press("s", "time 31")
   printed = game.end("d\x03", exit_code: 130)
   if printed != "" { panic("Ctrl-C printed {printed}") }
+  expect_saved(folder, "time 30")
+}
 
-  var again = Visit.new(folder)
-  again.press("", "time 30")
-  again.end("q")
+fn move_with_slow(call: Str, delay: Duration, folder: Path) {
+  var game = start_slowed(folder, call, delay)
+  for (key, ticks) in [("s", 31), ("d", 30), ("d", 29), ("A", 27)] {
+    expect_within(200ms, "{key} with a slow {call}", () => game.press(key, "time {ticks}"))
+    _ = tasks.sleep(200ms)
+  }
+
+  printed = game.end("q")
+  if printed != "" { panic("q printed {printed}") }
+  expect_saved(folder, "time 27")
 }
 
 fn main() {
@@ -36,5 +53,10 @@ fn main() {
     return
   }
 
-  io.with_temp_folder(folder => interrupt_slow_syncs(folder))
+  _ = tasks.all(
+    () => io.with_temp_folder(folder => interrupt_slow_syncs(folder)),
+    () => tasks.map(slow_calls, ((call, delay)) => {
+      io.with_temp_folder(folder => move_with_slow(call, delay, folder))
+    }),
+  )
 }
