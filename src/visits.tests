@@ -2,6 +2,7 @@
 import extra/tui
 import server/scenarios { HostProcess, becomes_true, start_command }
 import ./main
+import ./player { Player }
 
 const saved_file = "/home/ann/.local/share/mouse-net/progress"
 const rules = "Press any key to play."
@@ -272,6 +273,38 @@ test "q asks if the last move's write fails, and the next move's write is tried"
     expect not game.press("d", []).contains("Not saving")
     game.process.signal(:kill)
     _ = launch("", ["time 30"])
+  })
+}
+
+// The clock, the sums and the message, which don't depend on how far the animations have got.
+fn still_parts(screen: Str) -> List<Text> {
+  lines = screen.lines()
+  [copy lines[1].cut_text(" time ").1 else "", copy lines[20], copy lines[21]]
+}
+
+type Choices = List<u8> where it.size <= 16
+
+test "keys that needn't wait show at once while the disk has hung, and are saved later" (
+  choices: Choices,
+) with scenarios {
+  keys = "wasdwasdWASD ur?"
+  at_home(() => {
+    game = launch("--net 5", [])
+    scenarios.set_disk_fault(:stalled("/home/ann/.local/share/mouse-net"))
+    var model = Player.new(5)
+    for key in ["s", "d"] + choices.map(choice => "{Char(keys[choice % keys.size])}") + ["x"] {
+      expect still_parts(game.press(key, [])) == still_parts(model.press(key))
+    }
+
+    scenarios.set_disk_fault(:ok)
+    expect game.end("q") == ""
+    time_left = if model.app.attempt.is_won() {
+      32
+    } else {
+      model.app.attempt.scene.game.ticks_left
+    }
+
+    _ = launch("", ["time {time_left}"])
   })
 }
 

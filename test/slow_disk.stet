@@ -6,7 +6,15 @@ import settings
 import tasks
 import ./visit { Visit, expect_within }
 
-const slow_calls: List<(Text, Duration)> = [("renameat", 1s), ("openat2", 1s)]
+// Each kind of call that a write makes. The last row's are quicker, since it makes so many.
+const slow_calls: List<(Text, Duration)> = [
+  ("renameat", 1s),
+  ("openat2", 1s),
+  ("fsync", 1s),
+  ("pread64,pwrite64", 1s),
+  ("faccessat2,fchmod,flistxattr", 1s),
+  ("newfstatat,statx,fstatfs,fgetxattr,fcntl,close", 50ms),
+]
 
 // Starts on net 5, with this delay before each of these system calls.
 fn start_slowed(folder: Path, call: Str, delay: Duration) -> Visit {
