@@ -27,6 +27,7 @@
 14. A try that I've dropped doesn't come back when I quit and start again, so long as the game could
     save the drop. It's saved as a move is.
 15. The game never writes over a saved file that something else put there before that write began.
+16. A move never waits for the disk, whatever the disk is slow at.
 
 ## Other rules
 - The fowler walks only when the mouse runs or gnaws, and never while the player thinks.
@@ -81,8 +82,8 @@
   if all was saved. A signal waits five seconds at most.
 - A kill or a signal loses the last second at most, unless the disk is slow, when it can lose more.
   The screen doesn't warn of that.
-- Moves never wait for the disk, but n, p, q, Enter, Ctrl-Z and x on my own net in the list do, so
-  that a write that fails is known in time to ask.
+- n, p, q, Enter, Ctrl-Z and x on my own net in the list wait for the disk, so that a write that
+  fails is known in time to ask.
 - A write that fails is tried again at the next move, undo, restart, drop or change of net, and on
   leaving. Once one works, "Not saving" goes, and the bests that were won and the drops that were
   made meanwhile are saved too.

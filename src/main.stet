@@ -5,7 +5,6 @@ import cli
 import io
 import screen_io { ScreenIo }
 import settings
-import tasks
 import terminal
 import extra/term_ui as ui
 import ./app { App }
@@ -33,9 +32,16 @@ fn usual_folder() -> Path? {
   settings.path("XDG_DATA_HOME/mouse-net") else settings.path("HOME/.local/share/mouse-net")
 }
 
-// Runs the view until it ends, and returns the App as it was then.
-fn run_view(take app: App) -> (ui.Ending, App) {
+// Saves before the view runs, so that its first screen can say "Not saving", then all the while,
+// and once more however it ends. Returns the App as it was then.
+fn play(take app: App) -> (ui.Ending, App) {
   var played = take app
+  with Saver = Background {} {
+    Saver.send(played.snapshot())
+    _ = Saver.catch_up()
+    for report in Saver.take_reports() { played.note_write(report) }
+  }
+
   ending = ui.run(
     edit played,
     ui.Options { uses_mouse: false, uses_alt: false },
@@ -44,23 +50,17 @@ fn run_view(take app: App) -> (ui.Ending, App) {
     },
   )
 
+  with Saver = Background {} { Saver.send(played.snapshot()) }
   (ending, played)
 }
 
-// Saves before the view runs, so that its first screen can say "Not saving", then all the while,
-// and once more however it ends. Returns why that last write failed, if it did.
-fn play(edit app: App, edit folder: SaveFolder) -> (ui.Ending, Trouble?) {
-  app.note_write(saver.write(edit folder, app.snapshot()))
-  (_, (ending, played)) =
-    tasks.race(() => saver.keep_writing(edit folder), () => run_view(copy app))
-  app = played
-  (ending, tasks.uncanceled(forever, () => folder.save(app.snapshot())))
-}
-
-// Takes over the terminal, plays, and then puts the terminal back.
-fn run_on_screen(edit app: App, edit folder: SaveFolder) -> (ui.Ending, Trouble?) {
+// Takes over the terminal, plays, and then puts the terminal back. Returns why the last write
+// failed, if it did.
+fn run_on_screen(edit app: App, folder: SaveFolder) -> (ui.Ending, Trouble?) {
   (outcome, received) = terminal.full_screen(time_to_stop, screen => with ScreenIo = screen.io() {
-    play(edit app, edit folder)
+    ((ending, played), trouble) = saver.while_saving(folder, () => play(copy app))
+    app = played
+    (ending, trouble)
   })
 
   // If a signal stopped the program, it exits by that signal once main has returned.
@@ -70,12 +70,12 @@ fn run_on_screen(edit app: App, edit folder: SaveFolder) -> (ui.Ending, Trouble?
 
 pub fn main() -> u8 {
   options = cli.read<Options>("mouse-net") catch e { return cli.report(e) }
-  (opened, saved) = SaveFolder.open(options.save?.path() else usual_folder())
-  var folder = take opened, progress = saved else Progress.new(1)
+  (folder, saved) = SaveFolder.open(options.save?.path() else usual_folder())
+  var progress = saved else Progress.new(1)
   if options.net is some(net) { progress.move_to(net) }
   var app = App.new(progress)
   if options.net is none and saved is none { app.open_help() }
-  (ending, trouble) = run_on_screen(edit app, edit folder) catch e {
+  (ending, trouble) = run_on_screen(edit app, folder) catch e {
     return io.report(1, "mouse-net: can't use the terminal: {e}")
   }
 

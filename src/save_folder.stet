@@ -33,6 +33,11 @@ pub fn SaveFolder.open(chosen: Path?) -> (SaveFolder, Progress?) {
   (SaveFolder { path, contents }, progress)
 }
 
+// A copy for the thread that will write, which takes the lock itself.
+pub fn SaveFolder.without_hold(self) -> SaveFolder {
+  SaveFolder { path: @path, contents: @contents, ban: @ban }
+}
+
 fn file_in(folder: Path) -> Path { "{folder}/progress" }
 
 fn read(folder: Path) -> List<u8>? {

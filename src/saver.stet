@@ -1,7 +1,9 @@
-// Saves in a task of its own, so that no move waits for the disk.
+// Saves on a thread of its own, so that no move waits for the disk. A task wouldn't do, even inside
+// `cores.without_blocking`, since a rename still holds up every task on its thread.
+import cores
 import tasks
 import ./progress { Progress }
-import ./save_folder { SaveFolder }
+import ./save_folder { SaveFolder, Trouble }
 
 // How a write ended.
 pub type Report = written(Progress) | failed
@@ -19,29 +21,56 @@ pub port Saver {
 
 const changed = tasks.Notify.new()
 
-type Tray { waiting: Progress? = none, is_writing: Bool = false, reports: List<Report> = [] }
+type Tray {
+  waiting: Progress? = none,
+  is_writing: Bool = false,
+  reports: List<Report> = [],
+  // Why the last write failed, if it did.
+  trouble: Trouble? = none,
+  // Whether nothing more will be put in it.
+  is_closed: Bool = false,
+}
 
-shared port Outbox = Tray { put, start_write, end_write, is_idle, take_reports }
+locked port Outbox = Tray {
+  put,
+  close,
+  has_news,
+  start_write,
+  end_write,
+  is_idle,
+  take_reports,
+  last_trouble,
+}
 
 fn Tray.put(edit self, take progress: Progress) {
   @waiting = progress
   changed.wake_all()
 }
 
+fn Tray.close(edit self) {
+  @is_closed = true
+  changed.wake_all()
+}
+
+fn Tray.has_news(self) -> Bool { @waiting is not none or @is_closed }
+
 fn Tray.start_write(edit self) -> Progress? {
   @is_writing = @waiting is not none
   @waiting.take()
 }
 
-fn Tray.end_write(edit self, take report: Report) {
+fn Tray.end_write(edit self, take progress: Progress, trouble: Trouble?) {
   @is_writing = false
-  @reports.push(report)
+  @trouble = trouble
+  @reports.push(if trouble is none { :written(progress) } else { :failed })
   changed.wake_all()
 }
 
 fn Tray.is_idle(self) -> Bool { @waiting is none and not @is_writing }
 
 fn Tray.take_reports(edit self) -> List<Report> { replace(edit @reports, []) }
+
+fn Tray.last_trouble(self) -> Trouble? { @trouble }
 
 pub data Background {}
 
@@ -55,20 +84,42 @@ pub Background is Saver {
   fn take_reports(self) -> List<Report> { Outbox.take_reports() }
 }
 
-// A write that has begun is finished, however long it takes, even if the task is canceled.
-pub fn write(edit folder: SaveFolder, take progress: Progress) -> Report {
-  if tasks.uncanceled(forever, () => folder.save(progress)) is none {
-    :written(progress)
-  } else {
-    :failed
-  }
+// Writes what's put in the Outbox until that's closed and empty, however long it takes, and even if
+// the task is canceled.
+fn keep_writing(opened: SaveFolder) {
+  var folder = opened.without_hold()
+  tasks.uncanceled(forever, () => {
+    while changed.wait_until(() => Outbox.has_news()) and Outbox.start_write() is some(progress) {
+      trouble = folder.save(progress)
+      Outbox.end_write(progress, trouble)
+    }
+  })
 }
 
-// Writes what the Background is sent, until it's canceled.
-pub fn keep_writing(edit folder: SaveFolder) {
-  while changed.wait_for_item(() => Outbox.start_write()) is :ok(progress) {
-    Outbox.end_write(write(edit folder, progress))
+type Job = write
+
+locked port Writer = cores.Crew<Job>
+
+// Runs `play` on this thread, while another writes what it sends to the Background. Returns once
+// the last write has ended, and says why that failed, if it did.
+pub fn while_saving<R: Copy + Owned>(
+  folder: SaveFolder,
+  play: concurrent fn() -> R,
+) -> (R, Trouble?) {
+  outcome = with Writer = cores.Crew<Job>.new(1) {
+    cores.with_threads(
+      Writer,
+      () => {
+        if not Writer.start(:write) { panic("the system allows a second thread") }
+        played = play()
+        Outbox.close()
+        played
+      },
+      _ => keep_writing(folder),
+    )
   }
+
+  (outcome, Outbox.last_trouble())
 }
 
 default Outbox = Tray {}
