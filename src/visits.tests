@@ -263,6 +263,48 @@ test "the list waits while the terminal is too small, and q there quits a saved 
   })
 }
 
+// Types these keys a fifth of a second apart.
+fn Visit.tap(self, keys: Str) {
+  for key in keys.chars { @press("{key}", []) }
+}
+
+// Shrinks the terminal, types these keys, and enlarges it half a second later.
+fn Visit.tap_unseen(self, keys: Str) {
+  @process.resize(60, 20)
+  @press("", ["Enlarge to 80x24"])
+  @tap(keys)
+  scenarios.wait(300ms)
+  @process.resize(80, 24)
+  @press("", [])
+}
+
+test "keys typed behind Enlarge on a slow disk don't drop a try later" with scenarios {
+  at_home(() => {
+    game = launch("--net 5", [])
+    scenarios.set_disk_fault(:slow(1s))
+    game.tap("sddAm")
+    game.tap_unseen("xx")
+    scenarios.wait(8s)
+    game.press("", ["► 5 ", "waiting"])
+    game.press("m", ["time 27"])
+    game.end("q")
+    scenarios.set_disk_fault(:ok)
+    _ = launch("", ["Net 5:", "time 27"])
+  })
+}
+
+test "nor do they move, restart or leave it" with scenarios {
+  at_home(() => {
+    game = launch("--net 5", [])
+    scenarios.set_disk_fault(:slow(1s))
+    game.tap("sddA")
+    game.tap_unseen(each("\rd", "nmx", "ndr"))
+    scenarios.wait(8s)
+    game.press("", ["Net 5:", "time 27"])
+    game.press("u", ["time 29"])
+  })
+}
+
 test "q asks if the last move's write fails, and the next move's write is tried" with scenarios {
   at_home(() => {
     game = launch("--net 5", [])
