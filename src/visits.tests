@@ -3,7 +3,9 @@ import extra/tui
 import server/scenarios { HostProcess, becomes_true, start_command }
 import ./main
 import ./player { Player }
+import ./save_file
 
+const saved_folder = "/home/ann/.local/share/mouse-net"
 const saved_file = "/home/ann/.local/share/mouse-net/progress"
 const rules = "Press any key to play."
 
@@ -305,6 +307,67 @@ test "nor do they move, restart or leave it" with scenarios {
   })
 }
 
+type Stroke = seen(u8) | unseen(u8) | let_disk_catch_up
+type Strokes = List<Stroke> where it.size <= 12
+
+// The model has an instant disk, and only gets the keys that were typed while the game was in view.
+test "what's saved is just what the keys typed in view lead to, however slow the disk is" (
+  strokes: Strokes,
+) with scenarios {
+  keys = "sdnx\rmpurA"
+  at_home(() => {
+    game = launch("--net 5", [])
+    var model = Player.new(5)
+    scenarios.set_disk_fault(:stalled(saved_folder))
+    game.tap("sd")
+    _ = model.press("sd")
+    for stroke in strokes {
+      match stroke {
+        :seen(choice) => {
+          key = "{Char(keys[choice % keys.size])}"
+          game.tap(key)
+          _ = model.press(key)
+        }
+        :unseen(choice) => game.tap_unseen(keys[choice % keys.size..].first_bytes(3))
+        :let_disk_catch_up => {
+          scenarios.set_disk_fault(:ok)
+          scenarios.wait(500ms)
+          scenarios.set_disk_fault(:stalled(saved_folder), optional: true)
+        }
+      }
+    }
+
+    game.tap("\x03")
+    scenarios.set_disk_fault(:ok)
+    expect game.end("", exit_code: 130) == ""
+    saved = scenarios.read_file_bytes(saved_file) else panic("it wasn't saved")
+    expect save_file.decode(saved) == model.app.snapshot()
+  })
+}
+
+test "hidden keys do nothing behind a hidden q that turns out to have a try at stake"
+    with scenarios {
+  at_home(() => {
+    game = launch("--net 5", [])
+    scenarios.set_disk_fault(:stalled(saved_folder))
+    game.tap("sddA")
+    game.tap_unseen("qdry")
+    scenarios.set_disk_fault(:full)
+    expect not game.press("", ["time 27", "Not saving"]).contains("Leave this try?")
+  })
+}
+
+test "nor do they while the game waits for its first write" with scenarios {
+  at_home(() => {
+    scenarios.set_disk_fault(:slow(1s))
+    game = launch("--net 5", [])
+    game.tap("s")
+    game.tap_unseen("dd")
+    expect becomes_true(20s, () => game.screen().contains("time"))
+    game.press("", ["time 31"])
+  })
+}
+
 test "q asks if the last move's write fails, and the next move's write is tried" with scenarios {
   at_home(() => {
     game = launch("--net 5", [])
@@ -332,7 +395,7 @@ test "keys that needn't wait show at once while the disk has hung, and are saved
   keys = "wasdwasdWASD ur?"
   at_home(() => {
     game = launch("--net 5", [])
-    scenarios.set_disk_fault(:stalled("/home/ann/.local/share/mouse-net"))
+    scenarios.set_disk_fault(:stalled(saved_folder))
     var model = Player.new(5)
     for key in ["s", "d"] + choices.map(choice => "{Char(keys[choice % keys.size])}") + ["x"] {
       expect still_parts(game.press(key, [])) == still_parts(model.press(key))
