@@ -19,7 +19,7 @@
 8. Ctrl-C aside, no single key loses a try that's at stake: either I'm asked first, or u brings it
    back exactly. A try is unfinished when u has something to take back and the net isn't won. It's
    at stake when it's unfinished, and either isn't saved or "Not saving" shows.
-9. Nothing that I type while the game is hidden changes my try.
+9. Nothing that I type while the game is hidden changes my try, however slow the disk is.
 10. My best on a net never gets worse, and is always a time in which I really cleared it.
 11. Leaving a saved try and coming back changes nothing in it.
 12. However the game is stopped, what's saved still opens.
@@ -58,7 +58,8 @@
 - p on net 1 and n on the last net do nothing, and don't ask.
 - While "Enlarge to 80x24" shows, keys do nothing and aren't kept for later, except Ctrl-C, Ctrl-Z,
   and q when no try is at stake. The page of rules, the list, an open question or a pending Space is
-  still there afterwards. A solution that's being watched plays on meanwhile.
+  still there afterwards. A solution that's being watched plays on meanwhile. What counts is whether
+  it showed when the key was typed, even if the key then has to wait for the disk.
 - Crumbs never cover any part of a dove, a weight, a peg or the mouse.
 - Any net can be played without clearing those before it.
 - Ctrl-H counts as Backspace and Ctrl-J as Enter, since some terminals send those keys that way.
@@ -77,13 +78,16 @@
   nothing.
 - If that try is at stake, x asks "Drop this try?" below the list. y or Y drops it, and any other
   key only closes the question. Either way the list stays open.
-- The game saves as soon as it opens, so the page of rules only comes up by itself once.
+- The game saves as soon as it opens, so the page of rules only comes up by itself once. The screen
+  is blank, and keys wait, until that first write has ended.
 - Quitting or Ctrl-C loses nothing. Both wait for the disk however long it takes, and print nothing
   if all was saved. A signal waits five seconds at most.
 - A kill or a signal loses the last second at most, unless the disk is slow, when it can lose more.
   The screen doesn't warn of that.
 - n, p, q, Enter, Ctrl-Z and x on my own net in the list wait for the disk, so that a write that
-  fails is known in time to ask.
+  fails is known in time to ask. Keys that I type behind one of them take effect after it, in order,
+  apart from those behind Ctrl-Z, which were meant for the shell and do nothing. The screen goes on
+  meanwhile, and can show "Enlarge to 80x24".
 - A write that fails is tried again at the next move, undo, restart, drop or change of net, and on
   leaving. Once one works, "Not saving" goes, and the bests that were won and the drops that were
   made meanwhile are saved too.

@@ -12,6 +12,7 @@ import ./catalog
 import ./progress { Progress }
 import ./save_folder { SaveFolder, Trouble }
 import ./saver { Background, Saver }
+import ./typing { Typing }
 import ./view
 
 // Nothing else writes the saved file, so that function's claims cover the whole program.
@@ -32,26 +33,30 @@ fn usual_folder() -> Path? {
   settings.path("XDG_DATA_HOME/mouse-net") else settings.path("HOME/.local/share/mouse-net")
 }
 
-// Saves before the view runs, so that its first screen can say "Not saving", then all the while,
-// and once more however it ends. Returns the App as it was then.
-fn play(take app: App) -> (ui.Ending, App) {
-  var played = take app
-  with Saver = Background {} {
-    Saver.send(played.snapshot())
-    _ = Saver.catch_up()
-    for report in Saver.take_reports() { played.note_write(report) }
-  }
+fn send_to_disk(app: App) {
+  with Saver = Background {} { Saver.send(app.snapshot()) }
+}
 
+// Saves before the game is shown, so that its first screen can say "Not saving", then all the
+// while, and once more however it ends. Returns the App as it was then.
+fn play(take app: App) -> (ui.Ending, App) {
+  send_to_disk(app)
+  var state = (app, Typing.new(is_opening: true))
   ending = ui.run(
-    edit played,
-    ui.Options { uses_mouse: false, uses_alt: false },
+    edit state,
+    ui.Options {
+      uses_mouse: false,
+      uses_alt: false,
+      redraw_on: saver.changed,
+      frame_interval: 1ms,
+    },
     (edit draft, edit provider) => with ui.View = edit provider, Saver = Background {} {
-      view.show(edit draft)
+      view.show(edit draft.0, edit draft.1)
     },
   )
 
-  with Saver = Background {} { Saver.send(played.snapshot()) }
-  (ending, played)
+  send_to_disk(state.0)
+  (ending, state.0)
 }
 
 // Takes over the terminal, plays, and then puts the terminal back. Returns why the last write

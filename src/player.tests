@@ -1,4 +1,5 @@
 // Plays the real view for other tests. A Session runs it with no terminal.
+import screen_io { ScreenIo }
 import extra/term_ui as ui
 import extra/tui { Frame }
 import ./app { App }
@@ -8,6 +9,7 @@ import ./net { Direction }
 import ./progress { Progress }
 import ./saver { Report, Saver }
 import ./scene
+import ./typing { Typing }
 import ./view
 
 // Stands in for the disk, and reports on each write at once.
@@ -18,12 +20,28 @@ FakeSaver is Saver {
     @reports.push(if @works { :written(progress) } else { :failed })
   }
 
+  fn is_idle(self) -> Bool { true }
+
   fn catch_up(self) -> Saver.catch_up { :done }
 
   fn take_reports(edit self) -> List<Report> { replace(edit @reports, []) }
 }
 
-pub type Player { pub app: App, pub saver: FakeSaver = FakeSaver {}, session: ui.Session }
+// A terminal whose shell resumes the game as soon as it's suspended.
+data QuickShell {}
+
+QuickShell is ScreenIo {
+  fn suspend(self) -> ScreenIo.suspend { :resumed }
+
+  forward size, palette, is_full_screen, hold, release, draw, write, read, wait_for_resize
+}
+
+pub type Player {
+  pub app: App,
+  pub saver: FakeSaver = FakeSaver {},
+  keys: Typing = Typing.new(),
+  session: ui.Session,
+}
 
 pub fn Player.new(number: Number, size: (Int, Int) = (80, 24)) -> Player {
   Player { app: App.new(Progress.new(number)), session: ui.Session.new(size) }
@@ -38,9 +56,11 @@ pub fn Player.unsaved(number: Number) -> Player {
 }
 
 pub fn Player.frame(edit self) -> Frame {
-  @session.render((edit provider) => with ui.View = edit provider, Saver = edit @saver {
-    view.show(edit @app)
-  })
+  @session.render(
+    (edit provider) => with ui.View = edit provider, Saver = edit @saver, ScreenIo = QuickShell {} {
+      view.show(edit @app, edit @keys)
+    }
+  )
 }
 
 // Types these keys, and returns the text on the screen.

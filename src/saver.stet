@@ -12,14 +12,18 @@ pub port Saver {
   // Has this written, in place of any that's still waiting its turn.
   send(take progress: Progress)
 
-  // Waits until all that has been sent has its report.
+  // Whether all that has been sent has its report.
+  is_idle() -> Bool
+
+  // Waits until that's so. No key is read meanwhile.
   catch_up() within forever -> done
 
   // Returns the reports that haven't been taken yet, oldest first.
   take_reports() -> List<Report>
 }
 
-const changed = tasks.Notify.new()
+// This is woken whenever a write is sent or ends.
+pub const changed = tasks.Notify.new()
 
 type Tray {
   waiting: Progress? = none,
@@ -76,6 +80,8 @@ pub data Background {}
 
 pub Background is Saver {
   fn send(self, take progress: Progress) { Outbox.put(progress) }
+
+  fn is_idle(self) -> Bool { Outbox.is_idle() }
 
   fn catch_up(self) -> Saver.catch_up {
     if changed.wait_until(() => Outbox.is_idle()) { :done } else { :canceled }

@@ -11,18 +11,24 @@ import ./paint
 import ./saver { Saver }
 import ./scene
 import ./status
+import ./typing { Typing, read_reports }
 
 // This runs again after every key or timer, so the state only changes inside a handler.
-pub fn show(edit app: App) {
+pub fn show(edit app: App, edit keys: Typing) {
   if ui.every("beat", scene.beat_time) {
     app.beat()
     read_reports(edit app)
   }
 
+  // The view also runs when a write ends, which starts this timer.
+  if keys.is_waiting() and Saver.is_idle() and ui.every("disk", 1ms) { keys.go_on(edit app) }
+
   ui.with_size((columns, rows) => {
     is_hidden = columns < paint.columns or rows < paint.rows
-    ui.intercept_keys(event => handle_and_save(edit app, event, is_hidden))
-    ui.canvas((edit frame) => draw(edit frame, app, is_hidden))
+    ui.intercept_keys(event => keys.receive(edit app, event, is_hidden))
+    ui.canvas((edit frame) => if is_hidden or not keys.is_opening {
+      draw(edit frame, app, is_hidden)
+    })
   })
 }
 
@@ -35,7 +41,7 @@ table direction_of(key: Key) -> Direction? {
 }
 
 // Returns the key with its letter in lower case, and whether Shift was held.
-fn key_of(event: Event) -> (Key, Bool)? {
+pub fn key_of(event: Event) -> (Key, Bool)? {
   match event {
     :key(:char(letter), :plain) => (Key.char(letter.lower_ascii()), letter is 'A'..='Z')
     :key(other, :plain) => (other, false)
@@ -44,36 +50,6 @@ fn key_of(event: Event) -> (Key, Bool)? {
     :key(:char('j'), :ctrl) => (Key.enter, false)      // as tmux sends the keypad's
     else => none
   }
-}
-
-// Whether this key can leave or drop the player's own try, or stop the game where it could be
-// killed.
-fn needs_disk(app: App, event: Event) -> Bool {
-  pressed = key_of(event)?.0
-  event is :key(:char('z'), :ctrl)
-    or pressed is some(:char('n' | 'p' | 'q') | :enter)
-    or (pressed == :char('x') and app.mode is :choosing(marked) and marked == app.level.number)
-}
-
-fn read_reports(edit app: App) {
-  for report in Saver.take_reports() { app.note_write(report) }
-}
-
-// A try is at stake until its write is known to have worked, so a key that leaves or drops it
-// waits for that. No report on it is then left to come, which could bring a dropped try back.
-fn handle_and_save(edit app: App, event: Event, is_hidden: Bool) -> Bool {
-  if needs_disk(app, event) {
-    // The file that held the try may have been replaced or removed since.
-    if app.attempt.is_unfinished() and not app.is_not_saving { Saver.send(app.snapshot()) }
-    _ = Saver.catch_up()
-    read_reports(edit app)
-  }
-
-  before = app.snapshot()
-  is_taken = handle(edit app, event, is_hidden)
-  after = app.snapshot()
-  if after != before { Saver.send(after) }
-  is_taken
 }
 
 // The net whose try the player gives up by this key, if any.
@@ -87,8 +63,8 @@ spec fn net_to_drop(app: App, pressed: Key?) -> Number? {
   }
 }
 
-// Returns false for Ctrl keys that the game has no use for, so Ctrl-C and Ctrl-Z work as usual.
-fn handle(edit app: App, event: Event, is_hidden: Bool) -> Bool {
+// `is_hidden` says whether the game was hidden when the key was typed.
+pub fn handle(edit app: App, event: Event, is_hidden: Bool) {
   spec pressed = key_of(event)?.0
   spec is_undo = pressed == :char('u') or pressed == :backspace
   spec is_yes = (old app).mode is :asking(_) and pressed == :char('y')
@@ -143,7 +119,7 @@ fn handle(edit app: App, event: Event, is_hidden: Bool) -> Bool {
 
   (key, is_shifted) = key_of(event) else {
     if not is_hidden { app.answer(is_yes: false) }  // Even these close the question.
-    return false
+    return
   }
 
   if is_hidden {
@@ -161,7 +137,6 @@ fn handle(edit app: App, event: Event, is_hidden: Bool) -> Bool {
   }
 
   if app.has_quit { ui.quit() }
-  true
 }
 
 fn play(edit app: App, key: Key, is_shifted: Bool) {

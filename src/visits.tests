@@ -265,6 +265,12 @@ test "the list waits while the terminal is too small, and q there quits a saved 
   })
 }
 
+// The simulated disk can take a second to answer a call that it had stalled.
+fn end_stall(next: scenarios.DiskFault) {
+  scenarios.set_disk_fault(next)
+  scenarios.wait(2s)
+}
+
 // Types these keys a fifth of a second apart.
 fn Visit.tap(self, keys: Str) {
   for key in keys.chars { @press("{key}", []) }
@@ -330,15 +336,14 @@ test "what's saved is just what the keys typed in view lead to, however slow the
         }
         :unseen(choice) => game.tap_unseen(keys[choice % keys.size..].first_bytes(3))
         :let_disk_catch_up => {
-          scenarios.set_disk_fault(:ok)
-          scenarios.wait(500ms)
+          end_stall(:ok)
           scenarios.set_disk_fault(:stalled(saved_folder), optional: true)
         }
       }
     }
 
     game.tap("\x03")
-    scenarios.set_disk_fault(:ok)
+    end_stall(:ok)
     expect game.end("", exit_code: 130) == ""
     saved = scenarios.read_file_bytes(saved_file) else panic("it wasn't saved")
     expect save_file.decode(saved) == model.app.snapshot()
@@ -352,7 +357,7 @@ test "hidden keys do nothing behind a hidden q that turns out to have a try at s
     scenarios.set_disk_fault(:stalled(saved_folder))
     game.tap("sddA")
     game.tap_unseen("qdry")
-    scenarios.set_disk_fault(:full)
+    end_stall(:full)
     expect not game.press("", ["time 27", "Not saving"]).contains("Leave this try?")
   })
 }
@@ -365,6 +370,22 @@ test "nor do they while the game waits for its first write" with scenarios {
     game.tap_unseen("dd")
     expect becomes_true(20s, () => game.screen().contains("time"))
     game.press("", ["time 31"])
+  })
+}
+
+test "Ctrl-Z waits for the disk and then suspends, hidden or not, and drops the keys behind it"
+    with scenarios {
+  leaves_screen = "\x1b[?1049l"
+  at_home(() => {
+    game = launch("--net 5", [])
+    scenarios.set_disk_fault(:stalled(saved_folder))
+    game.tap("sddA")
+    if each(true, false) { game.tap("\x1amx") } else { game.tap_unseen("\x1amx") }
+    expect not game.process.terminal_output().contains(leaves_screen)
+    end_stall(:ok)
+    expect game.process.terminal_output().contains(leaves_screen)
+    game.press("", ["time 27"])
+    game.press("u", ["time 29"])
   })
 }
 
@@ -401,7 +422,7 @@ test "keys that needn't wait show at once while the disk has hung, and are saved
       expect still_parts(game.press(key, [])) == still_parts(model.press(key))
     }
 
-    scenarios.set_disk_fault(:ok)
+    end_stall(:ok)
     expect game.end("q") == ""
     time_left = if model.app.attempt.is_won() {
       32
