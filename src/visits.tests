@@ -389,6 +389,27 @@ test "Ctrl-Z waits for the disk and then suspends, hidden or not, and drops the 
   })
 }
 
+test "an arrow that arrives in two parts is lost, and gnaws nothing" with scenarios {
+  at_home(() => {
+    game = launch("--net 5", [])
+    game.press("sd", [])
+    scenarios.wait(1s)
+    before = game.press("", ["time 30"])
+    for (first, late) in [("\x1b", "[A"), ("\x1b", "OA"), ("\x1b", "[1;2A"), ("\x1b[", "A")] {
+      game.press(first, [])
+      expect game.press(late, []) == before
+    }
+
+    game.press("m", ["► 5 "])
+    game.press("\x1b", [])
+    expect game.press("[A", []) == before
+    game.press("\x1b[A", ["time 29"])
+    game.press("u", ["time 30"])
+    game.press("\x1b", [])
+    game.press("A", ["time 28"])
+  })
+}
+
 test "q asks if the last move's write fails, and the next move's write is tried" with scenarios {
   at_home(() => {
     game = launch("--net 5", [])
