@@ -94,6 +94,15 @@ pub fn Player.settle(edit self) -> Text {
   @press("")
 }
 
+// Each form of a key that begins with Esc and ends in a letter.
+pub const sequences: List<Text> = [
+  "\x1b[A", "\x1b[B", "\x1b[C", "\x1b[D",  // arrows
+  "\x1bOA", "\x1bOB", "\x1bOC", "\x1bOD",
+  "\x1b[a", "\x1b[d", "\x1b[1;2A", "\x1b[1;2D", "\x1bO2A",  // with Shift
+  "\x1bOa", "\x1b[1;5D",                                    // with Ctrl
+  "\x1b[H", "\x1bOP", "\x1bOQ", "\x1b[[A", "\x1bOM",        // Home, F1, F2, F1 and Enter
+]
+
 // Returns the keys that make these moves.
 pub fn keys_for(moves: [Move]) -> Text {
   moves

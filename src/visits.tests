@@ -2,7 +2,7 @@
 import extra/tui
 import server/scenarios { HostProcess, becomes_true, start_command }
 import ./main
-import ./player { Player }
+import ./player { Player, sequences }
 import ./save_file
 
 const saved_folder = "/home/ann/.local/share/mouse-net"
@@ -407,6 +407,23 @@ test "an arrow that arrives in two parts is lost, and gnaws nothing" with scenar
     game.press("u", ["time 30"])
     game.press("\x1b", [])
     game.press("A", ["time 28"])
+  })
+}
+
+test "wherever a key breaks, its late part does nothing, and the next key works" with scenarios {
+  at_home(() => {
+    game = launch("--net 5", [])
+    game.press("sd", [])
+    scenarios.wait(1s)
+    before = game.press("", ["time 30"])
+    sequence = each(sequences)
+    for at in 1..sequence.size {
+      game.process.type_text(sequence[..at])
+      scenarios.wait(1100ms)  // The longest that a key's rest is waited for is a second.
+      expect game.press(sequence[at..], []) == before
+      game.press("d", ["time 29"])
+      game.press("u", ["time 30"])
+    }
   })
 }
 
