@@ -60,6 +60,11 @@
   and q when no try is at stake. The page of rules, the list, an open question or a pending Space is
   still there afterwards. A solution that's being watched plays on meanwhile. What counts is whether
   it showed when the key was typed, even if the key then has to wait for the disk.
+- If Esc is followed by [ or O over 50 ms later, or the key's end comes that long after the [ or O,
+  everything up to and including the next letter does nothing, however late that is. The Esc itself
+  may already have closed a page or a question. Ctrl-C, Ctrl-Z and Ctrl-L still work meanwhile. A
+  whole arrow acts as usual, and ends the wait for a letter. A key whose front came while "Enlarge
+  to 80x24" showed is lost in the same way.
 - Crumbs never cover any part of a dove, a weight, a peg or the mouse.
 - Any net can be played without clearing those before it.
 - Ctrl-H counts as Backspace and Ctrl-J as Enter, since some terminals send those keys that way.

@@ -9,6 +9,7 @@ import terminal
 import extra/term_ui as ui
 import ./app { App }
 import ./catalog
+import ./key_bytes { Keyboard }
 import ./progress { Progress }
 import ./save_folder { SaveFolder, Trouble }
 import ./saver { Background, Saver }
@@ -63,7 +64,10 @@ fn play(take app: App) -> (ui.Ending, App) {
 // failed, if it did.
 fn run_on_screen(edit app: App, folder: SaveFolder) -> (ui.Ending, Trouble?) {
   (outcome, received) = terminal.full_screen(time_to_stop, screen => with ScreenIo = screen.io() {
-    ((ending, played), trouble) = saver.while_saving(folder, () => play(copy app))
+    ((ending, played), trouble) = saver.while_saving(folder, () => {
+      with ScreenIo = Keyboard {} { play(copy app) }
+    })
+
     app = played
     (ending, trouble)
   })

@@ -5,6 +5,7 @@ import extra/tui { Frame }
 import ./app { App }
 import ./catalog { Number }
 import ./game { Move }
+import ./key_bytes { KeyBytes }
 import ./net { Direction }
 import ./progress { Progress }
 import ./saver { Report, Saver }
@@ -40,6 +41,7 @@ pub type Player {
   pub app: App,
   pub saver: FakeSaver = FakeSaver {},
   keys: Typing = Typing.new(),
+  key_bytes: KeyBytes = KeyBytes.new(),
   session: ui.Session,
 }
 
@@ -65,7 +67,8 @@ pub fn Player.frame(edit self) -> Frame {
 
 // Types these keys, and returns the text on the screen.
 pub fn Player.press(edit self, keys: Str) -> Text {
-  @session.send_keys(keys)
+  @key_bytes.push(keys)
+  @session.send_keys(@key_bytes.take_ready(Size.largest()).utf8_lossy())
   @frame().text()
 }
 

@@ -5,6 +5,7 @@ import extra/term_ui as ui
 import extra/tui { Event }
 import ./app { App }
 import ./saver { Saver }
+import ./split_key { SplitKey }
 import ./view { key_of }
 
 const ctrl_c = Event.key(:char('c'), :ctrl)
@@ -21,6 +22,7 @@ pub type Typing {
   has_sent_check: Bool = false,
   // Whether all keys are waiting for the game's first write.
   pub readonly is_opening: Bool = false,
+  split_key: SplitKey = SplitKey.new(),
 }
 
 pub fn Typing.new(is_opening: Bool = false) -> Typing { Typing { is_opening } }
@@ -45,7 +47,8 @@ pub fn Typing.receive(edit self, edit app: App, event: Event, is_hidden: Bool) -
 
   // What's typed after Ctrl-Z is meant for the shell.
   is_suspending = @backlog.last()?.event == ctrl_z
-  is_wanted = not is_hidden or key_of(event)?.0 == :char('q') or event == ctrl_z
+  is_lost = @split_key.swallows(event)
+  is_wanted = event == ctrl_z or (not is_lost and (not is_hidden or key_of(event)?.0 == :char('q')))
   if is_wanted and not is_suspending {
     @backlog.push_back(Typed { event, is_hidden })
     @go_on(edit app)

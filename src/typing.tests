@@ -30,3 +30,40 @@ test "on any screen, a key that breaks is lost, and takes no other with it" (str
     expect player.app.snapshot() == model.app.snapshot()
   }
 }
+
+// Plays sd on net 5, which leaves 30, and then types each part after a pause.
+fn after_parts(parts: [Str]) -> Player {
+  var player = Player.new(5)
+  _ = player.press("sd")
+  for part in parts { _ = player.press(part) }
+  player
+}
+
+fn ticks_after(parts: [Str]) -> Int { after_parts(parts).app.attempt.scene.game.ticks_left }
+
+test "all that comes before a late letter does nothing" {
+  front = each("\x1b[", "\x1bO", "\x1b[1;")
+  expect ticks_after([front, "2", " ", "\x7f", "?", "\r", "\x1b", "A", "d"]) == 29
+  expect not after_parts([front, "q"]).has_quit()
+}
+
+test "a whole arrow acts while a letter is awaited, and so does the letter after it" {
+  expect ticks_after(["\x1b", "[3~", "\x1b[C", "d"]) == 28
+}
+
+test "an arrow that breaks while a letter is awaited is lost too" {
+  expect ticks_after(["\x1b", "[3~", "\x1b", each("OA", "[A"), "d"]) == 29
+}
+
+test "a whole key that the game doesn't know, or [ or O by itself, costs no letter" {
+  expect ticks_after([each("\x1b[99~", "\x1b[3~", "\x1b[E", "\x1b[23$", "[", "O"), "d"]) == 29
+}
+
+test "an arrow is lost even if the game was hidden for its first part" {
+  var player = after_parts([])
+  before = player.press("")
+  player.resize((60, 20))
+  _ = player.press("\x1b[")
+  player.resize((80, 24))
+  expect player.press("A") == before
+}

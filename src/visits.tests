@@ -8,6 +8,7 @@ import ./save_file
 const saved_folder = "/home/ann/.local/share/mouse-net"
 const saved_file = "/home/ann/.local/share/mouse-net/progress"
 const rules = "Press any key to play."
+const leaves_screen = "\x1b[?1049l"
 
 fn at_home(scene: fn()) {
   scenarios.run(main.main, autostart: false, settings: ["HOME=/home/ann"], scene)
@@ -375,7 +376,6 @@ test "nor do they while the game waits for its first write" with scenarios {
 
 test "Ctrl-Z waits for the disk and then suspends, hidden or not, and drops the keys behind it"
     with scenarios {
-  leaves_screen = "\x1b[?1049l"
   at_home(() => {
     game = launch("--net 5", [])
     scenarios.set_disk_fault(:stalled(saved_folder))
@@ -417,13 +417,40 @@ test "wherever a key breaks, its late part does nothing, and the next key works"
     scenarios.wait(1s)
     before = game.press("", ["time 30"])
     sequence = each(sequences)
+    pause = each(80ms, 1100ms)  // The library waits 50 ms for some keys' rest, and 1 s for others'.
     for at in 1..sequence.size {
       game.process.type_text(sequence[..at])
-      scenarios.wait(1100ms)  // The longest that a key's rest is waited for is a second.
+      scenarios.wait(pause)
       expect game.press(sequence[at..], []) == before
       game.press("d", ["time 29"])
       game.press("u", ["time 30"])
     }
+  })
+}
+
+test "a key whose bytes come one by one, but in time, acts as a whole one" with scenarios {
+  at_home(() => {
+    game = launch("--net 5", [])
+    game.press("sd", [])
+    (sequence, left) = each(("\x1b[A", 29), ("\x1bOA", 29), ("\x1b[1;2D", 28))
+    for byte in sequence.bytes {
+      game.process.type_bytes([byte])
+      scenarios.wait(5ms)
+    }
+
+    game.press("", ["time {left}"])
+  })
+}
+
+test "Ctrl-Z and Ctrl-C work in the middle of a broken key" with scenarios {
+  at_home(() => {
+    game = launch("--net 5", [])
+    game.tap("sd\x1b[\x1a")
+    expect game.process.terminal_output().contains(leaves_screen)
+    expect becomes_true(5s, () => game.screen().contains("time 30"))  // It's soon resumed.
+    game.press("A", ["time 30"])
+    game.tap("\x1bO")
+    expect game.end("\x03", exit_code: 130) == ""
   })
 }
 
