@@ -1,11 +1,7 @@
 # Notes
 
 ## Open questions
-- Should x drop a try without asking while "Not saving" shows? The ticket has x drop it "there and
-  then", but every unfinished try is then at stake, and rule 8 lets no single key lose one. Rule 8
-  is kept, so x asks first, on any waiting net. A game that's saving never asks.
-- Should a game that can't save refuse to drop a try? For now it drops it, but if no later write
-  works, the try that's on the disk is back at the next start. The game says that it couldn't save.
+None.
 
 ## Rules that must always hold
 1. A piece lifts exactly when it has no peg and its doves' combined strength covers its weight,
@@ -81,8 +77,11 @@
   That net is then whole, with all of its time and nothing for u to take back. The list stays open,
   the mark stays where it was, and I stay on my own net. On a net that isn't waiting, x does
   nothing.
-- If that try is at stake, x asks "Drop this try?" below the list. y or Y drops it, and any other
-  key only closes the question. Either way the list stays open.
+- If that try is at stake, as every waiting try is while "Not saving" shows, x asks "Drop this try?"
+  below the list. y or Y drops it, and any other key only closes the question. Either way the list
+  stays open.
+- A game that can't save still drops a try. If no later write works, it's back at the next start.
+- q doesn't ask about a best that isn't saved.
 - The game saves as soon as it opens, so the page of rules only comes up by itself once. The screen
   is blank, and keys wait, until that first write has ended.
 - Quitting or Ctrl-C loses nothing. Both wait for the disk however long it takes, and print nothing
@@ -97,7 +96,7 @@
   leaving. Once one works, "Not saving" goes, and the bests that were won and the drops that were
   made meanwhile are saved too.
 - If what's saved is damaged, can't be read, or holds moves that the rules don't allow, the game
-  starts as new, never saves, and leaves the folder untouched.
+  starts as new, never saves, and leaves the folder untouched. No earlier copy is kept.
 - A second game on a folder that's in use starts from what's saved, but never saves, even once the
   first has ended. Nor does a game that finds that another has saved there since it started.
 - Before each write, the game reads the saved file. If that isn't what it last read or wrote, byte

@@ -1,4 +1,6 @@
 # Reviews
+The owner has settled every question below, and NOTES.md and README.md have the answers. Both bugs
+are fixed.
 
 ## 2027-01-09, at 4db54b1
 **No bug found.** All of this ran in the built program on a terminal, apart from the scan of nets.

@@ -235,6 +235,15 @@ test "a saved file that's removed during a game is written again" with scenarios
   })
 }
 
+test "q doesn't ask about a best that isn't saved" with scenarios {
+  at_home(() => {
+    _ = launch("--net 1", [])
+    second = launch("", ["Not saving"])
+    second.press("ddD", ["New best!"])
+    expect second.end("q").starts_with("Couldn't save")
+  })
+}
+
 test "a game plays on if its folder is an ordinary file" with scenarios {
   at_home(() => {
     scenarios.write_file("notes", "hello")
