@@ -1,4 +1,6 @@
 // These tests start the real main again and again on a simulated machine, to see what it keeps.
+import file_details
+import io
 import extra/tui
 import server/scenarios { HostProcess, becomes_true, start_command }
 import ./main
@@ -553,5 +555,113 @@ test "whenever it's killed or the power or the disk fails, what's saved still op
     expect [31, 30, 29, 27].any(ticks => screen.contains("time {ticks}"))
     expect not screen.contains("Not saving")
     again.press("m", ["1 cleared · 3 stars"])
+  })
+}
+
+// Returns the path of every file on the machine.
+fn files_written() -> List<Text> { scenarios.main_host().edit_disk(disk => disk.files.keys()) }
+
+test "XDG_DATA_HOME is used before HOME, and --save before both" with scenarios {
+  (option, file) = each(("", "/data/mouse-net/progress"), (" --save /kept", "/kept/progress"))
+  settings = ["HOME=/home/ann", "XDG_DATA_HOME=/data"]
+  scenarios.run(main.main, autostart: false, settings: settings, () => {
+    launch("--net 5{option}", []).end("sq")
+    expect files_written() == [file]
+  })
+}
+
+test "a game with no folder to save in says so, and how to come back" with scenarios {
+  scenarios.run(main.main, autostart: false, () => {
+    expect launch("--net 5", ["Not saving"]).end("q").lines() == [
+      "Couldn't save in any folder: HOME isn't set, and --save didn't name one.",
+      "To come back to this net, add --net 5",
+    ]
+  })
+}
+
+test "the page of rules only comes up by itself once, even if q was pressed on it" with scenarios {
+  at_home(() => {
+    expect launch("", [rules]).end("q") == ""
+    expect not launch("", ["Net 1:", "time 7"]).screen().contains(rules)
+  })
+}
+
+test "the folder can be a link" with scenarios {
+  at_home(() => {
+    _ = make_backup()
+    scenarios.main_host().run_function(() => file_details.make_symlink("other", "linked"))
+    expect launch("--save linked --net 5", []).end("sq") == ""
+    launch("--save other", ["Net 5:", "time 31"]).press("m", ["1 cleared · 3 stars"])
+  })
+}
+
+test "a saved file that's a link to another folder is left untouched" with scenarios {
+  at_home(() => {
+    backup = make_backup()
+    scenarios.main_host().run_function(() => {
+      io.make_folders("kept")
+      file_details.make_symlink("../other/progress", "kept/progress")
+    })
+
+    game = launch("--save kept --net 5", ["time 32", "Not saving"])
+    expect game.end("q").starts_with("Couldn't save in kept: access is denied.")
+    expect scenarios.read_file_bytes("other/progress") == backup
+    expect scenarios.main_host().run_function(() => file_details.link_target("kept/progress"))
+      == "../other/progress".bytes
+  })
+}
+
+test "a saved file that's replaced by a copy of itself is still the game's own" with scenarios {
+  at_home(() => {
+    game = launch("--net 5", [])
+    game.press("s", [])
+    scenarios.wait(1s)
+    saved = scenarios.read_file_bytes(saved_file) else panic("it wasn't saved")
+    scenarios.remove_file(saved_file)
+    scenarios.write_file(saved_file, saved)
+    expect not game.press("d", ["time 30"]).contains("Not saving")
+    expect game.end("q") == ""
+    _ = launch("", ["time 30"])
+  })
+}
+
+test "a game whose file has been replaced leaves the folder free for a new game" with scenarios {
+  at_home(() => {
+    (backup, first) = (make_backup(), launch("--net 2", []))
+    scenarios.wait(1s)
+    scenarios.write_file(saved_file, backup)
+    first.press("d", ["Not saving"])
+
+    second = launch("--net 5", ["time 32"])
+    expect not second.screen().contains("Not saving") and second.end("sq") == ""
+    first.end("qy")
+    launch("", ["Net 5:", "time 31"]).press("m", ["1 cleared · 3 stars"])
+  })
+}
+
+test "n waits for a slow disk, and the key behind it then acts on the next net" with scenarios {
+  at_home(() => {
+    game = launch("--net 5", [])
+    scenarios.set_disk_fault(:slow(1s))
+    game.process.type_text("sddAnd")
+    scenarios.wait(300ms)
+    game.press("", ["Net 5:", "time 27"])
+    scenarios.wait(10s)
+    game.press("", ["Net 6:", "time 27"])
+    expect game.end("q") == ""
+    scenarios.set_disk_fault(:ok)
+    launch("", ["Net 6:", "time 27"]).press("p", ["Net 5:", "time 27"])
+  })
+}
+
+test "a solution plays on while the game is hidden" with scenarios {
+  at_home(() => {
+    game = launch("--net 2", [])
+    game.press("dv", [])
+    game.process.resize(60, 20)
+    scenarios.wait(6s)
+    game.process.resize(80, 24)
+    game.press("", ["time 7", "Here's one way, in 11."])
+    game.press("x", ["time 17"])
   })
 }
