@@ -40,7 +40,7 @@ QuickShell is ScreenIo {
 pub type Player {
   pub app: App,
   pub saver: FakeSaver = FakeSaver {},
-  keys: Typing = Typing.new(),
+  typing: Typing = Typing.new(),
   key_bytes: KeyBytes = KeyBytes.new(),
   session: ui.Session,
 }
@@ -60,7 +60,7 @@ pub fn Player.unsaved(number: Number) -> Player {
 pub fn Player.frame(edit self) -> Frame {
   @session.render(
     (edit provider) => with ui.View = edit provider, Saver = edit @saver, ScreenIo = QuickShell {} {
-      view.show(edit @app, edit @keys)
+      view.show(edit @app, edit @typing)
     }
   )
 }

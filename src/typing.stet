@@ -4,9 +4,9 @@ import screen_io { ScreenIo }
 import extra/term_ui as ui
 import extra/tui { Event }
 import ./app { App }
+import ./controls { key_of }
 import ./saver { Saver }
 import ./split_key { SplitKey }
-import ./view { key_of }
 
 const ctrl_c = Event.key(:char('c'), :ctrl)
 const ctrl_l = Event.key(:char('l'), :ctrl)
@@ -104,7 +104,7 @@ fn has_caught_up(edit app: App) -> Bool {
 
 fn act(edit app: App, typed: Typed) {
   before = app.snapshot()
-  view.handle(edit app, typed.event, typed.is_hidden)
+  controls.handle(edit app, typed.event, typed.is_hidden)
   after = app.snapshot()
   if after != before { Saver.send(after) }
 
