@@ -1,27 +1,21 @@
 // What each key does to the App, once its turn has come.
 import extra/term_ui as ui
-import extra/tui { Event, Key }
+import extra/tui { Key }
 import ./app { App }
 import ./catalog { Number }
-import ./net { Direction }
+import ./keystroke { Command, Keystroke, key_of }
 
-table direction_of(key: Key) -> Direction? {
-  :up or :char('w') or :char('k')    => :up
-  :down or :char('s') or :char('j')  => :down
-  :left or :char('a') or :char('h')  => :left
-  :right or :char('d') or :char('l') => :right
-  else                               => none
-}
-
-// Returns the key with its letter in lower case, and whether Shift was held.
-pub fn key_of(event: Event) -> (Key, Bool)? {
-  match event {
-    :key(:char(letter), :plain) => (Key.char(letter.lower_ascii()), letter is 'A'..='Z')
-    :key(other, :plain) => (other, false)
-    :key(other, :shift) => (other, true)
-    :key(:char('h'), :ctrl) => (Key.backspace, false)  // as some terminals send it
-    :key(:char('j'), :ctrl) => (Key.enter, false)      // as tmux sends the keypad's
-    else => none
+// Whether this key has to wait until every write has ended, since it can leave or drop the player's
+// own try. The same keys wait on every screen, x aside. There's no `else` here, so that a new
+// command has to choose, and a claim on `handle` checks the choice.
+pub fn needs_disk(app: App, stroke: Keystroke) -> Bool {
+  command = stroke.command() else return false
+  match command {
+    :skip(_) | :enter | :quit | :quit_unseen => true
+    :drop => app.mode is :choosing(marked) and marked == app.level.number
+    :steer(_, _) | :toggle_teeth | :undo | :restart | :toggle_list | :escape => false
+    :open_help | :watch_solution | :other_key | :other_event => false
+    :yes => false  // The key that raised the question has waited already.
   }
 }
 
@@ -36,12 +30,12 @@ spec fn net_to_drop(app: App, pressed: Key?) -> Number? {
   }
 }
 
-// `is_hidden` says whether the game was hidden when the key was typed.
-pub fn handle(edit app: App, event: Event, is_hidden: Bool) {
-  spec pressed = key_of(event)?.0
+// The claims name keys and not commands, so that they cover what each key means too.
+pub fn handle(edit app: App, stroke: Keystroke) {
+  spec pressed = key_of(stroke.event)?.0
   spec is_undo = pressed == :char('u') or pressed == :backspace
   spec is_yes = (old app).mode is :asking(_) and pressed == :char('y')
-  spec dropped = if is_hidden { none } else { net_to_drop(old app, pressed) }
+  spec dropped = if stroke.is_hidden { none } else { net_to_drop(old app, pressed) }
   spec is_yes_to_own_drop =
     (old app).mode == :asking_to_drop((old app).level.number) and pressed == :char('y')
   spec is_at_stake = (old app).has_unfinished_try() and not (old app).has_saved_try()
@@ -52,6 +46,14 @@ pub fn handle(edit app: App, event: Event, is_hidden: Bool) {
   }
 
   claim if is_at_stake and not is_yes and not (old app).has_quit { ui.quit never called }
+
+  // Saved or not, a try is only left or dropped by a key that waits for the disk, or by an answer.
+  claim if not needs_disk(old app, stroke)
+      and not is_undo
+      and not is_yes
+      and not is_yes_to_own_drop {
+    app.holds_try_of(old app) and app.has_quit == (old app).has_quit
+  }
 
   // No key makes a best worse, and a best only ever changes to the time of a win that stands.
   claim app.keeps_bests_of(old app)
@@ -86,64 +88,60 @@ pub fn handle(edit app: App, event: Event, is_hidden: Bool) {
   }
 
   // While the game is hidden, no key changes anything, except that q quits with nothing at stake.
-  claim if is_hidden {
+  claim if stroke.is_hidden {
     if pressed == :char('q') and not is_at_stake { app.has_quit } else { identical(app, old app) }
   }
 
-  (key, is_shifted) = key_of(event) else {
-    if not is_hidden { app.answer(is_yes: false) }  // Even these close the question.
-    return
-  }
-
-  if is_hidden {
-    if key == :char('q') and not app.has_try_at_stake() { app.leave(:quit) }
+  command = stroke.command() else return
+  if command is :quit_unseen {
+    if not app.has_try_at_stake() { app.leave(:quit) }
   } else if app.mode is :asking(_) | :asking_to_drop(_) {
-    app.answer(is_yes: key == :char('y'))
-  } else if key == :char('q') {
+    app.answer(is_yes: command is :yes)
+  } else if command is :quit {
     app.leave(:quit)
   } else if app.mode is :playing {
-    play(edit app, key, is_shifted)
+    play(edit app, command)
   } else if app.mode is :choosing(_) {
-    choose(edit app, key)
-  } else {
+    choose(edit app, command)
+  } else if command is not :other_event {
     app.resume()
   }
 
   if app.has_quit { ui.quit() }
 }
 
-fn play(edit app: App, key: Key, is_shifted: Bool) {
+fn play(edit app: App, command: Command) {
   claim app.keeps_bests_of(old app)
   claim if (old app).has_unfinished_try()
       and not (old app).has_saved_try()
-      and key != :char('u')
-      and key != :backspace {
+      and command is not :undo {
     app.holds_try_of(old app)
   }
 
-  match key {
-    :char(' ') => app.toggle_teeth()
-    :char('u') | :backspace => app.undo()
-    :char('r') => app.restart()
-    :char('n') => app.skip(1)
-    :char('p') => app.skip(-1)
+  match command {
+    :steer(direction, is_shifted) => app.steer(direction, is_shifted)
+    :toggle_teeth => app.toggle_teeth()
+    :undo => app.undo()
+    :restart => app.restart()
+    :skip(nets) => app.skip(nets)
     :enter => app.carry_on()
-    :char('m') => app.open_list()
-    :char('?') => app.open_help()
-    :char('v') => app.watch_solution()
-    else => if direction_of(key) is some(direction) { app.steer(direction, is_shifted) }
+    :toggle_list => app.open_list()
+    :open_help => app.open_help()
+    :watch_solution => app.watch_solution()
+    else => {}
   }
 }
 
-fn choose(edit app: App, key: Key) {
+fn choose(edit app: App, command: Command) {
   claim if (old app).has_unfinished_try() and not (old app).has_saved_try() {
     app.holds_try_of(old app)
   }
 
-  match key {
+  match command {
+    :steer(direction, _) => app.move_mark(direction)
     :enter => app.open_marked()
-    :char('x') => app.drop_marked()
-    :char('m') | :escape => app.resume()
-    else => if direction_of(key) is some(direction) { app.move_mark(direction) }
+    :drop => app.drop_marked()
+    :toggle_list | :escape => app.resume()
+    else => {}
   }
 }

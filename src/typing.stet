@@ -1,10 +1,15 @@
 // When each key takes effect. Keys are read as they're typed, even while an earlier one waits for
 // the disk, since only then can the game tell whether it was hidden.
+//
+// The view hands each key to `receive`. That drops it if it's part of a split key (split_key.stet)
+// or means nothing (keystroke.stet), and otherwise puts it in a backlog. `go_on` takes it from
+// there in its turn, has controls.stet act on it, and sends what has changed to be saved.
 import screen_io { ScreenIo }
 import extra/term_ui as ui
 import extra/tui { Event }
 import ./app { App }
-import ./controls { key_of }
+import ./controls
+import ./keystroke { Keystroke, key_of }
 import ./saver { Saver }
 import ./split_key { SplitKey }
 
@@ -12,12 +17,9 @@ const ctrl_c = Event.key(:char('c'), :ctrl)
 const ctrl_l = Event.key(:char('l'), :ctrl)
 const ctrl_z = Event.key(:char('z'), :ctrl)
 
-// A key, and whether the game was hidden when it was typed.
-data Typed { event: Event, is_hidden: Bool }
-
 pub type Typing {
   // The keys that haven't taken effect yet, oldest first. The first is waiting for the disk.
-  backlog: Deque<Typed> = Deque(),
+  backlog: Deque<Keystroke> = Deque(),
   // Whether the first of them has had the saved file checked.
   has_sent_check: Bool = false,
   // Whether all keys are waiting for the game's first write.
@@ -48,9 +50,10 @@ pub fn Typing.receive(edit self, edit app: App, event: Event, is_hidden: Bool) -
   // What's typed after Ctrl-Z is meant for the shell.
   is_suspending = @backlog.last()?.event == ctrl_z
   is_lost = @split_key.swallows(event)
-  is_wanted = event == ctrl_z or (not is_lost and (not is_hidden or key_of(event)?.0 == :char('q')))
+  stroke = Keystroke { event, is_hidden }
+  is_wanted = event == ctrl_z or (not is_lost and stroke.command() is not none)
   if is_wanted and not is_suspending {
-    @backlog.push_back(Typed { event, is_hidden })
+    @backlog.push_back(stroke)
     @go_on(edit app)
   }
 
@@ -61,12 +64,13 @@ pub fn Typing.receive(edit self, edit app: App, event: Event, is_hidden: Bool) -
 //
 // A try is at stake until its write is known to have worked, so a key that leaves or drops it
 // waits for that. No report on it is then left to come, which could bring a dropped try back.
+// Ctrl-Z waits too, since a game that's suspended may be killed.
 pub fn Typing.go_on(edit self, edit app: App) {
   if @is_opening and not has_caught_up(edit app) { return }
   @is_opening = false
 
-  while not app.has_quit and @backlog.first() is some(typed) {
-    if needs_disk(app, typed.event) {
+  while not app.has_quit and @backlog.first() is some(stroke) {
+    if stroke.event == ctrl_z or controls.needs_disk(app, stroke) {
       // The file that held the try may have been replaced or removed since.
       if not @has_sent_check and app.attempt.is_unfinished() and not app.is_not_saving {
         Saver.send(app.snapshot())
@@ -76,19 +80,10 @@ pub fn Typing.go_on(edit self, edit app: App) {
       if not has_caught_up(edit app) { return }
     }
 
-    act(edit app, typed)
+    act(edit app, stroke)
     _ = @backlog.pop_front()
     @has_sent_check = false
   }
-}
-
-// Whether this key can leave or drop the player's own try, or stop the game where it could be
-// killed.
-fn needs_disk(app: App, event: Event) -> Bool {
-  pressed = key_of(event)?.0
-  event == ctrl_z
-    or pressed is some(:char('n' | 'p' | 'q') | :enter)
-    or (pressed == :char('x') and app.mode is :choosing(marked) and marked == app.level.number)
 }
 
 pub fn read_reports(edit app: App) {
@@ -102,13 +97,13 @@ fn has_caught_up(edit app: App) -> Bool {
   is_idle
 }
 
-fn act(edit app: App, typed: Typed) {
+fn act(edit app: App, stroke: Keystroke) {
   before = app.snapshot()
-  controls.handle(edit app, typed.event, typed.is_hidden)
+  controls.handle(edit app, stroke)
   after = app.snapshot()
   if after != before { Saver.send(after) }
 
-  if typed.event == ctrl_z {
+  if stroke.event == ctrl_z {
     _ = ScreenIo.suspend()
     ui.repaint()
   }
