@@ -9,10 +9,10 @@ import terminal
 import extra/term_ui as ui
 import ./app { App }
 import ./catalog
-import ./key_bytes { Keyboard }
 import ./progress { Progress }
 import ./save_folder { SaveFolder, Trouble }
 import ./saver { Background, Saver }
+import ./split_key { Keyboard }
 import ./typing { Typing }
 import ./view
 

@@ -5,11 +5,11 @@ import extra/tui { Frame }
 import ./app { App }
 import ./catalog { Number }
 import ./game { Move }
-import ./key_bytes { KeyBytes }
 import ./net { Direction }
 import ./progress { Progress }
 import ./saver { Report, Saver }
 import ./scene
+import ./split_key { MiddleBuffer }
 import ./typing { Typing }
 import ./view
 
@@ -41,7 +41,7 @@ pub type Player {
   pub app: App,
   pub saver: FakeSaver = FakeSaver {},
   typing: Typing = Typing.new(),
-  key_bytes: KeyBytes = KeyBytes.new(),
+  middle_buffer: MiddleBuffer = MiddleBuffer.new(),
   session: ui.Session,
 }
 
@@ -67,8 +67,8 @@ pub fn Player.frame(edit self) -> Frame {
 
 // Types these keys, and returns the text on the screen.
 pub fn Player.press(edit self, keys: Str) -> Text {
-  @key_bytes.push(keys)
-  @session.send_keys(@key_bytes.take_ready(Size.largest()).utf8_lossy())
+  @middle_buffer.push(keys)
+  @session.send_keys(@middle_buffer.take_ready(Size.largest()).utf8_lossy())
   @frame().text()
 }
 

@@ -11,7 +11,7 @@ import ./app { App }
 import ./controls
 import ./keystroke { Keystroke, key_of }
 import ./saver { Saver }
-import ./split_key { SplitKey }
+import ./split_key { TailFilter }
 
 const ctrl_c = Event.key(:char('c'), :ctrl)
 const ctrl_l = Event.key(:char('l'), :ctrl)
@@ -24,7 +24,7 @@ pub type Typing {
   has_sent_check: Bool = false,
   // Whether all keys are waiting for the game's first write.
   pub readonly is_opening: Bool = false,
-  split_key: SplitKey = SplitKey.new(),
+  tail_filter: TailFilter = TailFilter.new(),
 }
 
 pub fn Typing.new(is_opening: Bool = false) -> Typing { Typing { is_opening } }
@@ -49,7 +49,7 @@ pub fn Typing.receive(edit self, edit app: App, event: Event, is_hidden: Bool) -
 
   // What's typed after Ctrl-Z is meant for the shell.
   is_suspending = @backlog.last()?.event == ctrl_z
-  is_lost = @split_key.swallows(event)
+  is_lost = @tail_filter.swallows(event)
   stroke = Keystroke { event, is_hidden }
   is_wanted = event == ctrl_z or (not is_lost and stroke.command() is not none)
   if is_wanted and not is_suspending {
