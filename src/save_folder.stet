@@ -6,19 +6,24 @@ import ./progress { Progress }
 import ./save_file
 
 // Why the game isn't saving.
-pub type Trouble = no_home | in_use | changed | damaged | disk(FsError)
+pub type Trouble =
+  | no_home  // Nothing names a folder.
+  | in_use   // Another game has the folder, or has saved there since this one started.
+  | changed  // Something else replaced the file while this game had the folder.
+  | damaged
+  | disk(FsError)
 
 // The lock on the folder, and which folder that was, in case another has taken its name since.
 type Hold { _lock: io.Lock, folder: Stat }
+
+// How this game's last write went. One that failed may have replaced the file all the same.
+type LastWrite = not_yet | unconfirmed(contents: List<u8>) | synced
 
 pub type SaveFolder {
   path: Path?,
   // What the file held when this game last read or wrote it.
   contents: List<u8>? = none,
-  // What its last write held, if that failed, since it may have replaced the file all the same.
-  unconfirmed: List<u8>? = none,
-  // Whether it has written, and its last write worked.
-  is_synced: Bool = false,
+  last_write: LastWrite = :not_yet,
   hold: Hold? = none,
   // Once this is set, nothing is ever written.
   ban: Trouble? = none,
@@ -50,12 +55,14 @@ pub fn SaveFolder.save(edit self, progress: Progress) -> Trouble? {
   // It only writes where it has just found no file, or one that this game read or wrote.
   claim before io.save(_, _, _) {
     last read(_) returned found
-      and (found is none or found == old @contents or found == old @unconfirmed)
+      and (found is none
+        or found == old @contents
+        or (old @last_write is :unconfirmed(sent) and found == sent))
   }
 
   // Once it has found any other file, it never writes again.
   claim if any read(_) returned some(found) {
-    found != old @contents and found != old @unconfirmed
+    found != old @contents and old @last_write != :unconfirmed(found)
   } {
     @ban is not none and result is not none
   }
@@ -64,30 +71,27 @@ pub fn SaveFolder.save(edit self, progress: Progress) -> Trouble? {
 
   path = @path else return :no_home
   if @ban is not none { return @ban }
-  {
-    was_held = @holds(path)
-    if not was_held { @take_hold(path) }
-    if @ban is not none { return @ban }
+  @ban = @write_if_own(path, save_file.encode(progress)) catch e { return :disk(e.reason) }
+  @ban
+}
 
-    contents = save_file.encode(progress)
-    if read(path) is some(found) {
-      if found != @contents and found != @unconfirmed {
-        @ban = if was_held { :changed } else { :in_use }
-        @hold = none
-        return @ban
-      }
+// Returns why this game may never write here, if the folder or the file turns out to be another's.
+fn SaveFolder.write_if_own(edit self, path: Path, contents: [u8]) -> Trouble? {
+  was_held = @holds(path)
+  if not was_held { @hold = take_hold(path) else return :in_use }
 
-      if @is_synced and found == contents { return none }
-      @contents = found
-    }
+  found = read(path)
+  if found is some(file) and not @is_own(file) {
+    @hold = none  // A new game can then play from that file.
 
-    (@unconfirmed, @is_synced) = (contents, false)
-    io.save(file_in(path), contents)
-    (@contents, @unconfirmed, @is_synced) = (contents, none, true)
-  } catch e {
-    return :disk(e.reason)
+    // No other game can write while this one has the lock, so then something else did, as when a
+    // backup is restored. If it has only just got the lock, another game is the likely writer.
+    return if was_held { :changed } else { :in_use }
   }
 
+  if found is not none { @contents = found }
+  is_saved_already = @last_write is :synced and found == contents
+  if not is_saved_already { @write(path, contents) }
   none
 }
 
@@ -95,16 +99,23 @@ fn SaveFolder.holds(self, path: Path) -> Bool {
   @hold is some(hold) and io.stat(path) is some(folder) and folder.is_same_file(hold.folder)
 }
 
-// If another game has the folder, this one is banned.
-fn SaveFolder.take_hold(edit self, path: Path) {
+// Returns none if another game has the folder.
+fn take_hold(path: Path) -> Hold? {
   io.make_folders(path)
-  lock = io.lock("{path}/", 0s) catch io.Error { reason: :busy, .. } {
-    @ban = :in_use
-    return
-  }
-
+  lock = io.lock("{path}/", 0s) catch io.Error { reason: :busy, .. } { return none }
   folder = io.stat(path) else fail io.error(path, :missing)
-  @hold = Hold { _lock: lock, folder }
+  Hold { _lock: lock, folder }
+}
+
+fn SaveFolder.is_own(self, file: [u8]) -> Bool {
+  file == @contents or (@last_write is :unconfirmed(sent) and file == sent)
+}
+
+fn SaveFolder.write(edit self, path: Path, contents: [u8]) {
+  @last_write = :unconfirmed(contents)
+  io.save(file_in(path), contents)
+  @contents = contents
+  @last_write = :synced
 }
 
 pub fn SaveFolder.explain(self, trouble: Trouble) -> Text {
