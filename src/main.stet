@@ -11,7 +11,7 @@ import ./app { App }
 import ./catalog
 import ./progress { Progress }
 import ./save_folder { SaveFolder, Trouble }
-import ./saver { Background, Saver }
+import ./saver { Saver }
 import ./split_key { Keyboard }
 import ./typing { Typing }
 import ./view
@@ -34,29 +34,25 @@ fn usual_folder() -> Path? {
   settings.path("XDG_DATA_HOME/mouse-net") else settings.path("HOME/.local/share/mouse-net")
 }
 
-fn send_to_disk(app: App) {
-  with Saver = Background {} { Saver.send(app.snapshot()) }
-}
-
 // Saves before the game is shown, so that its first screen can say "Not saving", then all the
 // while, and once more however it ends. Returns the App as it was then.
 fn play(take app: App) -> (ui.Ending, App) {
-  send_to_disk(app)
+  Saver.send(app.snapshot())
   var state = (app, Typing.new(is_opening: true))
   ending = ui.run(
     edit state,
     ui.Options {
       uses_mouse: false,
       uses_alt: false,
-      redraw_on: saver.changed,
+      redraw_on: saver.wake_up,
       frame_interval: 1ms,
     },
-    (edit draft, edit provider) => with ui.View = edit provider, Saver = Background {} {
+    (edit draft, edit provider) => with ui.View = edit provider {
       view.show(edit draft.0, edit draft.1)
     },
   )
 
-  send_to_disk(state.0)
+  Saver.send(state.0.snapshot())
   (ending, state.0)
 }
 

@@ -1,5 +1,13 @@
 // Saves on a thread of its own, so that no move waits for the disk. A task wouldn't do, even inside
 // `cores.without_blocking`, since a rename still holds up every task on its thread.
+//
+// The two threads share one Tray, and each wakes the other when it has changed that:
+//
+//     the game -- Saver.send ---------> Tray -- start_write --> keep_writing
+//     the game <- Saver.take_reports -- Tray <- end_write ----- keep_writing
+//
+// The game only knows the Saver port, which tests fake. TraySaver is the real one, and works inside
+// `while_saving`.
 import cores
 import tasks
 import ./progress { Progress }
@@ -22,10 +30,11 @@ pub port Saver {
   take_reports() -> List<Report>
 }
 
-// This is woken whenever a write is sent or ends.
-pub const changed = tasks.Notify.new()
+// Wakes the writing thread and the view whenever a write is sent or ends.
+pub const wake_up = tasks.Notify.new()
 
 type Tray {
+  // What's to be written next.
   waiting: Progress? = none,
   is_writing: Bool = false,
   reports: List<Report> = [],
@@ -35,7 +44,7 @@ type Tray {
   is_closed: Bool = false,
 }
 
-locked port Outbox = Tray {
+locked port SharedTray = Tray {
   put,
   close,
   has_news,
@@ -46,14 +55,16 @@ locked port Outbox = Tray {
   last_trouble,
 }
 
+default SharedTray = Tray {}
+
 fn Tray.put(edit self, take progress: Progress) {
   @waiting = progress
-  changed.wake_all()
+  wake_up.wake_all()
 }
 
 fn Tray.close(edit self) {
   @is_closed = true
-  changed.wake_all()
+  wake_up.wake_all()
 }
 
 fn Tray.has_news(self) -> Bool { @waiting is not none or @is_closed }
@@ -67,7 +78,7 @@ fn Tray.end_write(edit self, take progress: Progress, trouble: Trouble?) {
   @is_writing = false
   @trouble = trouble
   @reports.push(if trouble is none { :written(progress) } else { :failed })
-  changed.wake_all()
+  wake_up.wake_all()
 }
 
 fn Tray.is_idle(self) -> Bool { @waiting is none and not @is_writing }
@@ -76,56 +87,56 @@ fn Tray.take_reports(edit self) -> List<Report> { replace(edit @reports, []) }
 
 fn Tray.last_trouble(self) -> Trouble? { @trouble }
 
-pub data Background {}
+data TraySaver {}
 
-pub Background is Saver {
-  fn send(self, take progress: Progress) { Outbox.put(progress) }
+default Saver = TraySaver {}
 
-  fn is_idle(self) -> Bool { Outbox.is_idle() }
+TraySaver is Saver {
+  fn send(self, take progress: Progress) { SharedTray.put(progress) }
+
+  fn is_idle(self) -> Bool { SharedTray.is_idle() }
 
   fn catch_up(self) -> Saver.catch_up {
-    if changed.wait_until(() => Outbox.is_idle()) { :done } else { :canceled }
+    if wake_up.wait_until(() => SharedTray.is_idle()) { :done } else { :canceled }
   }
 
-  fn take_reports(self) -> List<Report> { Outbox.take_reports() }
+  fn take_reports(self) -> List<Report> { SharedTray.take_reports() }
 }
 
-// Writes what's put in the Outbox until that's closed and empty, however long it takes, and even if
+// Writes what's put in the Tray until that's closed and empty, however long it takes, and even if
 // the task is canceled.
 fn keep_writing(opened: SaveFolder) {
   var folder = opened.without_hold()
   tasks.uncanceled(forever, () => {
-    while changed.wait_until(() => Outbox.has_news()) and Outbox.start_write() is some(progress) {
+    while wake_up.wait_until(() => SharedTray.has_news())
+        and SharedTray.start_write() is some(progress) {
       trouble = folder.save(progress)
-      Outbox.end_write(progress, trouble)
+      SharedTray.end_write(progress, trouble)
     }
   })
 }
 
-type Job = write
+// This only starts the thread, which takes its work from the Tray.
+locked port Threads = cores.Crew<()>
 
-locked port Writer = cores.Crew<Job>
-
-// Runs `play` on this thread, while another writes what it sends to the Background. Returns once
+// Runs `play` on this thread, while another writes what it sends to the Saver. Returns once
 // the last write has ended, and says why that failed, if it did.
 pub fn while_saving<R: Copy + Owned>(
   folder: SaveFolder,
   play: concurrent fn() -> R,
 ) -> (R, Trouble?) {
-  outcome = with Writer = cores.Crew<Job>.new(1) {
+  outcome = with Threads = cores.Crew<()>.new(1) {
     cores.with_threads(
-      Writer,
+      Threads,
       () => {
-        if not Writer.start(:write) { panic("the system allows a second thread") }
+        if not Threads.start(()) { panic("the system allows a second thread") }
         played = play()
-        Outbox.close()
+        SharedTray.close()
         played
       },
       _ => keep_writing(folder),
     )
   }
 
-  (outcome, Outbox.last_trouble())
+  (outcome, SharedTray.last_trouble())
 }
-
-default Outbox = Tray {}
