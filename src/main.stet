@@ -34,26 +34,31 @@ fn usual_folder() -> Path? {
   settings.path("XDG_DATA_HOME/mouse-net") else settings.path("HOME/.local/share/mouse-net")
 }
 
+// What the library keeps for the view, and puts back if the view panics.
+data ViewState { app: App, typing: Typing }
+
 // Saves before the game is shown, so that its first screen can say "Not saving", then all the
 // while, and once more however it ends. Returns the App as it was then.
 fn play(take app: App) -> (ui.Ending, App) {
   Saver.send(app.snapshot())
-  var state = (app, Typing.new(is_opening: true))
+  var state = ViewState { app, typing: Typing.new(is_opening: true) }
   ending = ui.run(
     edit state,
     ui.Options {
       uses_mouse: false,
       uses_alt: false,
       redraw_on: saver.wake_up,
+      // A key that waits for the disk goes on at the redraw after its write. The library would hold
+      // that back until 16 ms after the last frame, which would slow every n, p, q and Enter.
       frame_interval: 1ms,
     },
     (edit draft, edit provider) => with ui.View = edit provider {
-      view.show(edit draft.0, edit draft.1)
+      view.show(edit draft.app, edit draft.typing)
     },
   )
 
-  Saver.send(state.0.snapshot())
-  (ending, state.0)
+  Saver.send(state.app.snapshot())
+  (ending, state.app)
 }
 
 // Takes over the terminal, plays, and then puts the terminal back. Returns why the last write
