@@ -6,7 +6,7 @@ import ./net { Direction }
 import ./progress { Progress, Score }
 import ./saver { Report }
 import ./scene { Scene }
-import ./try_rule { is_same_try }
+import ./try_rule { has_dropped_only, has_unfinished_try, is_at_stake, is_same_try, keeps_bests }
 
 // The net's solution being played out, with this many of its moves made so far.
 pub data Replay { scene: Scene, moves_made: Size = 0 }
@@ -69,7 +69,7 @@ pub fn App.new(take progress: Progress) -> App {
 pub fn App.snapshot(self) -> Progress {
   claim result.net == @level.number and identical(result.bests, @progress.bests)
   claim result.try_at(@level.number)?.steps
-    == if @has_unfinished_try() { @attempt.steps } else { none }
+    == if has_unfinished_try(self) { @attempt.steps } else { none }
   claim every net: Number {
     net == @level.number or result.try_at(net) == @progress.try_at(net)
   }
@@ -105,71 +105,10 @@ pub fn App.skip(edit self, step: Int) {
 }
 
 pub fn App.has_try_at_stake(self) -> Bool {
-  claim result == (@has_unfinished_try() and not @has_saved_try())
+  claim result == is_at_stake(self)
 
   unfinished = @attempt.put_aside() else return false
   @is_not_saving or @progress.try_at(@level.number) != unfinished
-}
-
-pub spec fn App.has_unfinished_try(self) -> Bool {
-  @attempt.history.size > 0 and not @attempt.scene.game.has_freed_every_dove()
-}
-
-// Whether the last write worked, and held this very try.
-pub spec fn App.has_saved_try(self) -> Bool {
-  kept = @progress.tries.get(@level.number) else return false
-  not @is_not_saving
-    and kept.start == @attempt.start
-    and kept.steps == @attempt.steps
-    and kept.steps_to_best == @attempt.steps_to_best
-}
-
-pub spec fn App.is_waiting(self, net: Number) -> Bool {
-  if net == @level.number { @has_unfinished_try() } else { @progress.tries.has(net) }
-}
-
-// Whether the try that waits on this net is saved, and the last write worked.
-pub spec fn App.has_saved_try_at(self, net: Number) -> Bool {
-  if net == @level.number { @has_saved_try() } else { not @is_not_saving }
-}
-
-// Whether this net's try is gone, with the player's place, the bests and every other try as they
-// were earlier.
-pub spec fn App.has_dropped_only(self, net: Number, earlier: App) -> Bool {
-  is_whole = @attempt.scene.game == @level.puzzle.start and @attempt.history.is_empty()
-  @progress.try_at(net) is none
-    and identical(@level, earlier.level)
-    and @has_quit == earlier.has_quit
-    and identical(@progress.bests, earlier.progress.bests)
-    and (if net == @level.number { is_whole } else { identical(@attempt, earlier.attempt) })
-    and every other: Number {
-      other == net or @progress.try_at(other) == earlier.progress.try_at(other)
-    }
-}
-
-// Whether each best is as it was earlier, or is the quicker time in which this net now stands won.
-pub spec fn App.keeps_bests_of(self, earlier: App) -> Bool {
-  every net: Number {
-    (now, was) = (@progress.bests.get(net), earlier.progress.bests.get(net))
-    now == was
-      or (net == @level.number
-        and @attempt.scene.game.has_freed_every_dove()
-        and now is some(best)
-        and best.taken == @attempt.start.ticks_left - @attempt.scene.game.ticks_left
-        and if was is some(beaten) { best.taken < beaten.taken } else { true })
-  }
-}
-
-// Whether the earlier try is still being played, or is what the next undo brings back. Either way,
-// all that could be taken back from it still can.
-pub spec fn App.holds_try_of(self, earlier: App) -> Bool {
-  (now, was) = (@attempt, earlier.attempt)
-  steps = was.history.size
-  is_untouched = now.scene.game == was.scene.game and identical(now.history, was.history)
-  is_one_undo_away = now.history.size == steps + 1
-    and identical(now.history[..steps], was.history[..])
-    and identical(now.history[steps].game, was.scene.game)
-  identical(@level, earlier.level) and (is_untouched or is_one_undo_away)
 }
 
 // Asks first if a try is at stake.
@@ -223,7 +162,7 @@ pub fn App.steer(edit self, direction: Direction, is_shifted: Bool) {
 }
 
 fn App.play(edit self, move: Move) {
-  claim @keeps_bests_of(old self)
+  claim keeps_bests(old self, self)
 
   // A win counts from the moment that it's made.
   claim if @attempt.steps != old @attempt.steps and @attempt.scene.game.has_freed_every_dove() {
@@ -291,7 +230,7 @@ pub fn App.open_marked(edit self) {
 
 // Asks first if that try is at stake, as they all are while the game isn't saving.
 pub fn App.drop_marked(edit self) {
-  claim if (old self).has_unfinished_try() and not (old self).has_saved_try() {
+  claim if is_at_stake(old self) {
     identical(@attempt, old @attempt) and identical(@level, old @level)
   }
 
@@ -300,12 +239,12 @@ pub fn App.drop_marked(edit self) {
   is_waiting = if is_own { @attempt.is_unfinished() } else { @progress.tries.has(marked) }
   if not is_waiting { return }
 
-  is_at_stake = if is_own { @has_try_at_stake() } else { @is_not_saving }
-  if is_at_stake { @mode = :asking_to_drop(marked) } else { @drop_try(marked) }
+  must_ask = if is_own { @has_try_at_stake() } else { @is_not_saving }
+  if must_ask { @mode = :asking_to_drop(marked) } else { @drop_try(marked) }
 }
 
 fn App.drop_try(edit self, net: Number) {
-  claim @has_dropped_only(net, old self)
+  claim has_dropped_only(old self, net, self)
 
   @progress.set_try(net, none)
   if net == @level.number {

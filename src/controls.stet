@@ -1,9 +1,12 @@
 // What each key does to the App, once its turn has come.
 import extra/term_ui as ui
-import extra/tui { Key }
 import ./app { App }
 import ./catalog { Number }
 import ./keystroke { Command, Keystroke, key_of }
+import ./try_rule {
+  has_dropped_only, has_unfinished_try, is_at_stake, is_waiting, keeps_bests, keeps_try,
+  net_to_drop,
+}
 
 // Whether this key has to wait until every write has ended, since it can leave or drop the player's
 // own try. The same keys wait on every screen, x aside. There's no `else` here, so that a new
@@ -15,18 +18,7 @@ pub fn needs_disk(app: App, stroke: Keystroke) -> Bool {
     :drop => app.mode is :choosing(marked) and marked == app.level.number
     :steer(_, _) | :toggle_teeth | :undo | :restart | :toggle_list | :escape => false
     :open_help | :watch_solution | :other_key | :other_event => false
-    :yes => false  // The key that raised the question has waited already.
-  }
-}
-
-// The net whose try the player gives up by this key, if any.
-spec fn net_to_drop(app: App, pressed: Key?) -> Number? {
-  if app.mode is :asking_to_drop(marked) and pressed == :char('y') { return marked }
-  :choosing(marked) = app.mode else return none
-  if pressed == :char('x') and app.is_waiting(marked) and app.has_saved_try_at(marked) {
-    marked
-  } else {
-    none
+    :yes => false  // A key that raises a question about that try has waited already.
   }
 }
 
@@ -38,50 +30,49 @@ pub fn handle(edit app: App, stroke: Keystroke) {
   spec dropped = if stroke.is_hidden { none } else { net_to_drop(old app, pressed) }
   spec is_yes_to_own_drop =
     (old app).mode == :asking_to_drop((old app).level.number) and pressed == :char('y')
-  spec is_at_stake = (old app).has_unfinished_try() and not (old app).has_saved_try()
 
   // No single key loses a try that's at stake.
-  claim if is_at_stake and not is_undo and not is_yes and not is_yes_to_own_drop {
-    app.holds_try_of(old app) and app.has_quit == (old app).has_quit
+  claim if is_at_stake(old app) and not is_undo and not is_yes and not is_yes_to_own_drop {
+    keeps_try(old app, app) and app.has_quit == (old app).has_quit
   }
 
-  claim if is_at_stake and not is_yes and not (old app).has_quit { ui.quit never called }
+  claim if is_at_stake(old app) and not is_yes and not (old app).has_quit { ui.quit never called }
 
   // Saved or not, a try is only left or dropped by a key that waits for the disk, or by an answer.
   claim if not needs_disk(old app, stroke)
       and not is_undo
       and not is_yes
       and not is_yes_to_own_drop {
-    app.holds_try_of(old app) and app.has_quit == (old app).has_quit
+    keeps_try(old app, app) and app.has_quit == (old app).has_quit
   }
 
   // No key makes a best worse, and a best only ever changes to the time of a win that stands.
-  claim app.keeps_bests_of(old app)
+  claim keeps_bests(old app, app)
 
   // Short of dropping it, no key changes what's kept of another net's try, or of an unfinished one
   // that it leaves.
   claim every net: Number {
-    if dropped != net and (net != (old app).level.number or (old app).has_unfinished_try()) {
+    if dropped != net and (net != (old app).level.number or has_unfinished_try(old app)) {
       app.progress.try_at(net) == (old app).progress.try_at(net)
     }
   }
 
   // A drop takes that try and nothing else, and the list stays open at its net.
   claim if dropped is some(net) {
-    app.has_dropped_only(net, old app) and app.mode == :choosing(net)
+    has_dropped_only(old app, net, app) and app.mode == :choosing(net)
   }
 
   // On a net that isn't waiting, x does nothing.
   claim if pressed == :char('x')
       and (old app).mode is :choosing(net)
-      and not (old app).is_waiting(net) {
+      and not is_waiting(old app, net) {
     identical(app, old app)
   }
 
   // While the game isn't saving, only the answer to a question can cost a waiting net its kept try.
   claim every net: Number {
     if (old app).is_not_saving
-        and (old app).is_waiting(net)
+        and is_waiting(old app, net)
         and (old app).mode != :asking_to_drop(net) {
       app.progress.try_at(net) == (old app).progress.try_at(net)
     }
@@ -89,7 +80,11 @@ pub fn handle(edit app: App, stroke: Keystroke) {
 
   // While the game is hidden, no key changes anything, except that q quits with nothing at stake.
   claim if stroke.is_hidden {
-    if pressed == :char('q') and not is_at_stake { app.has_quit } else { identical(app, old app) }
+    if pressed == :char('q') and not is_at_stake(old app) {
+      app.has_quit
+    } else {
+      identical(app, old app)
+    }
   }
 
   command = stroke.command() else return
@@ -111,12 +106,8 @@ pub fn handle(edit app: App, stroke: Keystroke) {
 }
 
 fn play(edit app: App, command: Command) {
-  claim app.keeps_bests_of(old app)
-  claim if (old app).has_unfinished_try()
-      and not (old app).has_saved_try()
-      and command is not :undo {
-    app.holds_try_of(old app)
-  }
+  claim keeps_bests(old app, app)
+  claim if is_at_stake(old app) and command is not :undo { keeps_try(old app, app) }
 
   match command {
     :steer(direction, is_shifted) => app.steer(direction, is_shifted)
@@ -133,9 +124,7 @@ fn play(edit app: App, command: Command) {
 }
 
 fn choose(edit app: App, command: Command) {
-  claim if (old app).has_unfinished_try() and not (old app).has_saved_try() {
-    app.holds_try_of(old app)
-  }
+  claim if is_at_stake(old app) { keeps_try(old app, app) }
 
   match command {
     :steer(direction, _) => app.move_mark(direction)
