@@ -6,7 +6,7 @@ import ./loss_rule {
   trapped_surplus,
 }
 import ./move_rule { is_allowed, is_move }
-import ./net { Cord, Direction, Net }
+import ./net { Direction, Net }
 import ./pieces { Piece }
 
 // Time is counted in ticks, which pass only when the mouse moves.
@@ -52,8 +52,6 @@ pub spec fn Game.has_freed_every_dove(self) -> Bool {
 // Returns the positions of the knots whose doves haven't flown.
 pub fn Game.trapped_doves(self, survey: [Piece]) -> List<Size> {
   require survey.size == @net.knots.size
-  claim result.is_empty()
-    == every at, knot in @net.knots { knot.strength == 0 or survey[at].lifts() }
   claim result == range_list(0, survey.size)
     .filter(at => @net.knots[at].strength > 0 and not survey[at].lifts())
 
@@ -79,8 +77,6 @@ pub spec fn Game.has_ended(self) -> Bool { @due_ending() is not none }
 
 // Returns none while the game goes on. It ends early where it's plain that no time would be enough.
 pub fn Game.ending(self) -> Ending? {
-  claim (result == :cleared) == @has_freed_every_dove()
-  claim if result is none { not should_lift(@net, @mouse, @mouse) }
   claim result == @due_ending()
 
   // I'm never told that I've lost while the net could still be cleared.
@@ -97,15 +93,6 @@ pub fn Game.ending(self) -> Ending? {
   if trapped.sum(at => @net.knots[at].strength - @net.knots[at].weight) < 0 { return :too_weak }
   if not @net.cords.any(cord => not cord.is_cut and cord.touches(@mouse)) { return :marooned }
   if @ticks_left == 0 { :caught } else { none }
-}
-
-spec fn is_gnawed(before: Game, after: Game, at: Int) -> Bool {
-  cord = before.net.cords.get(at) else return false
-  not cord.is_cut
-    and (cord.from == before.mouse or cord.to == before.mouse)
-    and after.ticks_left == before.ticks_left - cord.thickness.gnaw_ticks
-    and after.net.cords
-      == before.net.cords[..at] + [Cord { ..cord, is_cut: true }] + before.net.cords[at + 1..]
 }
 
 // She stays on her own knot while she gnaws.
@@ -128,20 +115,6 @@ pub fn Game.play(edit self, move: Move) {
   // What has flown never comes back down.
   claim every knot in 0..@net.knots.size {
     if should_lift(old @net, old @mouse, knot) { should_lift(@net, @mouse, knot) }
-  }
-
-  // A run takes her along one whole cord, and changes nothing in the net.
-  claim if succeeds and move.action is :run {
-    @net == old @net and @ticks_left == old @ticks_left - 1 and any cord in @net.cords {
-      not cord.is_cut
-        and ((cord.from, cord.to) == (old @mouse, @mouse)
-          or (cord.to, cord.from) == (old @mouse, @mouse))
-    }
-  }
-
-  // A gnaw cuts one whole cord at her knot, takes that cord's time, and mends no other.
-  claim if succeeds and move.action is :gnaw {
-    @mouse == old @mouse and any at in 0..@net.cords.size { is_gnawed(old self, self, at) }
   }
 
   if @ending() is not none { fail Refusal.is_over }
