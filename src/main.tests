@@ -3,7 +3,7 @@ import sockets { FakeSignals }
 import system { FakeEnv, FakeLog, FakeStdin, FakeStdout }
 import unix { FakeTerminal }
 
-// There's no HOME here, so nothing can be saved. The tests of saving are in visits.tests.
+// There's no HOME here, so nothing can be saved. The tests of saving are in visits/.
 with Env = FakeEnv.new(),
   Log = FakeLog.new(),
   Signals = FakeSignals.new(),
