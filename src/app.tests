@@ -86,7 +86,7 @@ test "n asks before it leaves a try, and only y leaves" {
   expect back.contains("Net 5:") and time_left(back) == 32 and not back.contains(question)
 }
 
-test "p asks too, and y or Y does what was asked" {
+test "n and p ask before they leave a try, and y or Y does what was asked" {
   (key, number) = each(("n", 6), ("p", 4))
   var player = after(5, each("sddA", "sddAr", "SD")), fresh = Player.unsaved(number)
   own_try = player.press("")
@@ -164,7 +164,7 @@ test "no key but undo takes anything from a try that's at stake" {
   }
 }
 
-test "every key but y only closes the question" {
+test "every key but y only closes the question about leaving" {
   (keys, leave) = (each("sddA", "SD"), each("n", "p", "q"))
   for key in all_keys().filter(key => key.lower_ascii() != "y") {
     var player = after(5, keys)

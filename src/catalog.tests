@@ -32,7 +32,9 @@ test "a woven net starts whole, has a weak dove, and can be cleared with time to
   expect_fair(each(7..=26))
 }
 
-test "so does the last net of all" { expect_fair(Int.max_value()) }
+test "the last net of all starts whole, has a weak dove, and can be cleared with time to spare" {
+  expect_fair(Int.max_value())
+}
 
 // These are from NOTES.md, and not from `fields`.
 table percent_over_par(number: Number) -> Int {

@@ -196,7 +196,7 @@ test "the game agrees with the model, and is only lost when it can't be won" (
 }
 
 // Nets with gaps in them are mostly over before they begin, so these games are longer.
-test "the same holds on a whole net with a peg" (
+test "the game agrees with the model in long games on a whole net with a peg" (
   spots: [Spot; 6],
   strands: [Thickness; 7],
   seed: u64,

@@ -109,7 +109,7 @@ test "m, Esc and Enter on the player's own net go back to it as it was, without 
   expect player.press(each("msm", "ms\x1b", "m\r", "msw\n", " mm")) == own_try
 }
 
-test "other keys do nothing in the list" {
+test "keys that the list doesn't use do nothing there" {
   var player = on_net_6()
   (list, before) = (player.press("ms"), player.app.snapshot())
   for code in 0..128 {

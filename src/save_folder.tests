@@ -26,7 +26,7 @@ test "a damaged file is never written to, even once it has gone" {
   expect folder.save(Progress.new(1)) == :damaged and Fs.files.is_empty()
 }
 
-test "nor is a file that couldn't be read" {
+test "a file that couldn't be read at the start is never written to" {
   Fs.files[file] = save_file.encode(Progress.new(3))
   Fs.denied = [file]
   var folder = open()

@@ -51,7 +51,7 @@ test "a whole arrow acts while a letter is awaited, and so does the letter after
   expect ticks_after(["\x1b", "[3~", "\x1b[C", "d"]) == 28
 }
 
-test "an arrow that breaks while a letter is awaited is lost too" {
+test "an arrow that breaks while a letter is awaited is lost" {
   expect ticks_after(["\x1b", "[3~", "\x1b", each("OA", "[A"), "d"]) == 29
 }
 

@@ -15,7 +15,7 @@ test "q asks if the last move's write fails, and the next move's write is tried"
   })
 }
 
-test "a signal loses nothing, even on a slow disk" with scenarios {
+test "a signal loses nothing on a disk that takes 300 ms to sync" with scenarios {
   at_home(() => {
     game = launch("--net 5", [])
     scenarios.set_disk_fault(:slow(300ms))

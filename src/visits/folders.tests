@@ -26,7 +26,7 @@ test "a game with no folder to save in says so, and how to come back" with scena
   })
 }
 
-test "the folder can be a link" with scenarios {
+test "the save folder can be a link" with scenarios {
   at_home(() => {
     _ = make_backup()
     scenarios.main_host().run_function(() => file_details.make_symlink("other", "linked"))

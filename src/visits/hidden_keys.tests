@@ -49,7 +49,7 @@ test "keys typed behind Enlarge on a slow disk don't drop a try later" with scen
   })
 }
 
-test "nor do they move, restart or leave it" with scenarios {
+test "keys typed behind Enlarge on a slow disk don't move, restart or leave a try" with scenarios {
   at_home(() => {
     game = launch("--net 5", [])
     scenarios.set_disk_fault(:slow(1s))
@@ -61,7 +61,8 @@ test "nor do they move, restart or leave it" with scenarios {
   })
 }
 
-test "nor do they while the game waits for its first write" with scenarios {
+test "keys typed behind Enlarge do nothing while the game waits for its first write"
+    with scenarios {
   at_home(() => {
     scenarios.set_disk_fault(:slow(1s))
     game = launch("--net 5", [])
