@@ -5,14 +5,6 @@ import ./player { Player }
 
 const question = "Leave this try? y leaves, any other key stays."
 
-// Returns a player who has typed these keys at this net, once the animations have ended.
-fn after(number: Number, keys: Str) -> Player {
-  var player = Player.unsaved(number)
-  _ = player.press(keys)
-  _ = player.settle()
-  player
-}
-
 // Returns the same screen, with the question on its message line.
 fn with_question(screen: Str) -> Text {
   var lines = screen.lines().map(line => copy line)
@@ -71,7 +63,7 @@ test "the page of rules says that u takes back a restart" {
 }
 
 test "n asks before it leaves a try, and only y leaves" {
-  var player = after(5, "sddA")
+  var player = Player.unsaved(5).after("sddA")
   own_try = player.press("")
   expect own_try.contains("Net 5:") and time_left(own_try) == 27
   expect player.press("n") == with_question(own_try)
@@ -88,14 +80,14 @@ test "n asks before it leaves a try, and only y leaves" {
 
 test "n and p ask before they leave a try, and y or Y does what was asked" {
   (key, number) = each(("n", 6), ("p", 4))
-  var player = after(5, each("sddA", "sddAr", "SD")), fresh = Player.unsaved(number)
+  var player = Player.unsaved(5).after(each("sddA", "sddAr", "SD")), fresh = Player.unsaved(number)
   own_try = player.press("")
   expect player.press(key) == with_question(own_try)
   expect player.press(each("y", "Y")) == fresh.press("")
 }
 
 test "q goes back to the try and asks, from the rules and the solution too" {
-  var player = after(5, each("sddA", "sddAr"))
+  var player = Player.unsaved(5).after(each("sddA", "sddAr"))
   own_try = player.press("")
   expect player.press(each("q", "vq", "?q")) == with_question(own_try) and not player.has_quit()
   _ = player.press("y")
@@ -104,9 +96,9 @@ test "q goes back to the try and asks, from the rules and the solution too" {
 
 test "with nothing at stake, q and n act at once" {
   keys = each("w", "su", "sdWASdWSdWSD", "r")
-  expect after(5, "{keys}q").has_quit()
+  expect Player.unsaved(5).after("{keys}q").has_quit()
 
-  var player = after(5, keys)
+  var player = Player.unsaved(5).after(keys)
   expect player.press("n").contains("Net 6:")
 }
 
@@ -121,7 +113,7 @@ test "where there's no net to go to, p and n do nothing and don't ask" {
 }
 
 test "asking cancels a Space, and y does nothing outside the question" {
-  var player = after(5, "sd")
+  var player = Player.unsaved(5).after("sd")
   own_try = player.press("")
   expect player.press(each(" nx", " px", " qx", " ?qx", "y", "Y", "nxy")) == own_try
   expect not player.has_quit()
@@ -156,9 +148,9 @@ fn trail(app: App) -> List<Game> {
 
 test "no key but undo takes anything from a try that's at stake" {
   keys = each(tries_at_stake)
-  before = trail(after(5, keys).app)
+  before = trail(Player.unsaved(5).after(keys).app)
   for key in all_keys().filter(key => not ["u", "U", "\x7f", "\x08"].has(key)) {
-    player = after(5, "{keys}{key}")
+    player = Player.unsaved(5).after("{keys}{key}")
     expect not player.has_quit() and player.app.level.number == 5
     expect trail(player.app).first_items(before.size) == before
   }
@@ -167,7 +159,7 @@ test "no key but undo takes anything from a try that's at stake" {
 test "every key but y only closes the question about leaving" {
   (keys, leave) = (each("sddA", "SD"), each("n", "p", "q"))
   for key in all_keys().filter(key => key.lower_ascii() != "y") {
-    var player = after(5, keys)
+    var player = Player.unsaved(5).after(keys)
     (own_try, before) = (player.press(""), trail(player.app))
     expect player.press(leave) == with_question(own_try)
     expect player.press(key) == own_try and trail(player.app) == before and not player.has_quit()
@@ -183,19 +175,19 @@ fn Player.press_unseen(edit self, keys: Str, size: (Int, Int) = (60, 20)) -> Tex
 }
 
 test "keys do nothing while the terminal is too small, and aren't kept for later" {
-  var player = after(5, "sddA")
+  var player = Player.unsaved(5).after("sddA")
   own_try = player.press("")
   expect player.press_unseen(each("d", "drnyq")) == own_try and not player.has_quit()
 }
 
 test "q quits a terminal that's too small if no try is at stake" {
-  var player = after(5, each("", "?", "v", "su", "sdWASdWSdWSD"))
+  var player = Player.unsaved(5).after(each("", "?", "v", "su", "sdWASdWSdWSD"))
   _ = player.press_unseen("q")
   expect player.has_quit()
 }
 
 test "the question can't be answered while the terminal is too small" {
-  var player = after(5, "sddAq")
+  var player = Player.unsaved(5).after("sddAq")
   expect player.press_unseen("y").contains(question) and not player.has_quit()
   _ = player.press("y")
   expect player.has_quit()
@@ -210,10 +202,9 @@ test "no key changes anything on any screen that's hidden, and only q with nothi
   at_stake = tries_at_stake + ["sddAn", "sddAq", "sddAmx"]
   keys = each(at_stake + ["", " ", "w", "?", "v", "m", "sdWASdWSdWSD"])
   size = each((79, 24), (80, 23), (0, 0))
-  start = after(5, keys)
+  start = Player.unsaved(5).after(keys)
   for key in all_keys() {
-    var player = Player.unsaved(1)
-    player.app = start.app
+    var player = Player.of(start.app, can_save: false)
     _ = player.press_unseen(key, size)
     expect player.state() == start.state()
     expect player.has_quit() == (key.lower_ascii() == "q" and not at_stake.has(keys))
@@ -295,8 +286,7 @@ test "every key but y only closes the question about dropping" {
   list = asked.press(each("m", "mw"))
   expect asked.press("x").contains(drop_question)
   for key in all_keys().filter(key => key.lower_ascii() != "y") {
-    var player = Player.unsaved(1)
-    player.app = asked.app
+    var player = Player.of(asked.app, can_save: false)
     expect player.press(key) == list and not player.has_quit()
     expect player.app.snapshot() == asked.app.snapshot()
   }

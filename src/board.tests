@@ -69,9 +69,7 @@ test "a solution that's watched is shown on the whole net, whatever the player h
 
 // Returns the faint signs of cords on the board, after these keys.
 fn faint_cords(number: Number, keys: Str) -> Text {
-  var player = Player.new(number)
-  _ = player.press(keys)
-  _ = player.settle()
+  var player = Player.new(number).after(keys)
   runs = player.frame().runs()[2..20].flat_map(row => row.filter(run => run.style == paint.faint))
   signs = runs.flat_map(run => run.text.char_list().filter(sign => "┄┆━┃═║".contains("{sign}")))
   signs.map(sign => "{sign}").join("")

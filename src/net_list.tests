@@ -1,5 +1,5 @@
-import ./catalog { Number }
-import ./player { Player, keys_for }
+import ./catalog
+import ./player { Player, keys_for, screen_after }
 
 const up = "\x1b[A"
 const down = "\x1b[B"
@@ -19,11 +19,6 @@ fn marked_net(screen: Str) -> Int? {
 fn waiting_nets(screen: Str) -> List<Int> {
   waiting = rows(screen).filter(row => row.ends_with("waiting"))
   waiting.filter_map(row => row.trim_prefix("► ").cut(' ').0.to_int())
-}
-
-fn fresh_screen(number: Number) -> Text {
-  var player = Player.new(number)
-  player.press("")
 }
 
 // Nets 1 and 5 have been cleared, and there's a step on net 6.
@@ -145,7 +140,7 @@ test "x drops the try on the player's own net, which is then whole" {
   expect marked_net(list) == 5 and waiting_nets(list).is_empty()
 
   whole = player.press("m")
-  expect whole == fresh_screen(5) and whole.contains("time 32") and player.press("u") == whole
+  expect whole == screen_after(5, "") and whole.contains("time 32") and player.press("u") == whole
   expect player.press("s").contains("time 31") and waiting_nets(player.press("m")) == [5]
 }
 
@@ -158,7 +153,7 @@ test "x drops another net's try, and leaves the player and the other tries where
   own = player.press("m")
   expect own.contains("Net 6:") and own.contains("time 27")
   whole = player.press("p")
-  expect whole == fresh_screen(5) and player.press("u") == whole
+  expect whole == screen_after(5, "") and player.press("u") == whole
   kept = player.press("p")
   expect kept.contains("Net 4:") and kept.contains("time 15")
   expect player.press("u").contains("time 16")
@@ -174,7 +169,7 @@ test "dropping a lost try keeps the best that was won in it" {
   expect rows(list)[4] == "► 5 The Weak and the Strong ★★☆ best 22 par 20"
   expect list.lines()[1].trim() == "1 cleared · 2 stars"
   whole = player.press("\r")
-  expect whole.contains("time 32") and whole.lines()[1..] == fresh_screen(5).lines()[1..]
+  expect whole.contains("time 32") and whole.lines()[1..] == screen_after(5, "").lines()[1..]
   win = player.press("sdWASdWSdWSD")
   expect win.contains("New best!") and win.contains("★★★ best 20")
 }

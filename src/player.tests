@@ -38,7 +38,7 @@ QuickShell is ScreenIo {
 }
 
 pub type Player {
-  pub app: App,
+  pub readonly app: App,
   pub saver: FakeSaver = FakeSaver {},
   typing: Typing = Typing.new(),
   middle_buffer: MiddleBuffer = MiddleBuffer.new(),
@@ -49,12 +49,35 @@ pub fn Player.new(number: Number, size: (Int, Int) = (80, 24)) -> Player {
   Player { app: App.new(Progress.new(number)), session: ui.Session.new(size) }
 }
 
+// A player who takes up a game from here, on a terminal of their own.
+pub fn Player.of(take app: App, can_save: Bool = true) -> Player {
+  Player { app, saver: FakeSaver { works: can_save }, session: ui.Session.new((80, 24)) }
+}
+
 // A player whose game can't save, so that tries are at stake.
 pub fn Player.unsaved(number: Number) -> Player {
-  var player = Player.new(number)
-  player.saver.works = false
-  player.app.note_write(:failed)
-  player
+  var app = App.new(Progress.new(number))
+  app.note_write(:failed)
+  Player.of(app, can_save: false)
+}
+
+// Returns the player once these keys have been typed, and the animations have ended.
+pub fn Player.after(take self, keys: Str) -> Player {
+  _ = @press(keys)
+  _ = @settle()
+  self
+}
+
+// Returns the screen just after these keys are typed at this net, or this many beats later.
+pub fn screen_after(
+  number: Number,
+  keys: Str,
+  size: (Int, Int) = (80, 24),
+  beats: Int = 0,
+) -> Text {
+  var player = Player.new(number, size)
+  screen = player.press(keys)
+  if beats == 0 { screen } else { player.wait(beats) }
 }
 
 pub fn Player.frame(edit self) -> Frame {

@@ -65,10 +65,8 @@ test "the best never runs into the flock, however long the net's number is" {
 
 // Starts the game again from the bytes that it would have saved.
 fn reopened(player: Player) -> Player {
-  var again = Player.new(1)
   saved = save_file.decode(save_file.encode(player.app.snapshot())) else panic("it didn't open")
-  again.app = App.new(saved)
-  again
+  Player.of(App.new(saved))
 }
 
 // The player drops tries and quits at random, and is checked against a plain record of the steps

@@ -32,19 +32,16 @@ test "on any screen, a key that breaks is lost, and takes no other with it" (str
 }
 
 // Plays sd on net 5, which leaves 30, and then types each part after a pause.
-fn after_parts(parts: [Str]) -> Player {
-  var player = Player.new(5)
-  _ = player.press("sd")
+fn ticks_after(parts: [Str]) -> Int {
+  var player = Player.new(5).after("sd")
   for part in parts { _ = player.press(part) }
-  player
+  player.app.attempt.scene.game.ticks_left
 }
-
-fn ticks_after(parts: [Str]) -> Int { after_parts(parts).app.attempt.scene.game.ticks_left }
 
 test "all that comes before a late letter does nothing" {
   front = each("\x1b[", "\x1bO", "\x1b[1;")
   expect ticks_after([front, "2", " ", "\x7f", "?", "\r", "\x1b", "A", "d"]) == 29
-  expect not after_parts([front, "q"]).has_quit()
+  expect not Player.new(5).after("sd").after(front).after("q").has_quit()
 }
 
 test "a whole arrow acts while a letter is awaited, and so does the letter after it" {
@@ -60,7 +57,7 @@ test "a whole key that the game doesn't know, or [ or O by itself, costs no lett
 }
 
 test "an arrow is lost even if the game was hidden for its first part" {
-  var player = after_parts([])
+  var player = Player.new(5).after("sd")
   before = player.press("")
   player.resize((60, 20))
   _ = player.press("\x1b[")

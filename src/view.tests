@@ -1,18 +1,5 @@
-import ./catalog { Number }
-import ./player { Player, keys_for }
-
-// Returns the screen just after these keys are typed at this net.
-fn screen_after(number: Number, keys: Str, size: (Int, Int) = (80, 24)) -> Text {
-  var player = Player.new(number, size)
-  player.press(keys)
-}
-
-// Returns it once the animations have ended.
-fn settled_screen(number: Number, keys: Str) -> Text {
-  var player = Player.new(number)
-  _ = player.press(keys)
-  player.wait(30)
-}
+import ./catalog
+import ./player { Player, keys_for, screen_after }
 
 fn row_of(screen: Str, text: Str) -> Int? { screen.lines().find_where(line => line.contains(text)) }
 
@@ -30,7 +17,7 @@ test "a terminal that's too small says so" {
 }
 
 test "Shift or Space makes a direction gnaw" {
-  screen = settled_screen(2, each("\x1b[1;2C", "D", "L", " \x1b[C", " d"))
+  screen = screen_after(2, each("\x1b[1;2C", "D", "L", " \x1b[C", " d"), beats: 30)
   expect screen.contains("~(E:>     ~•") and screen.contains("time 14")
 }
 
@@ -64,11 +51,11 @@ test "a piece that lifts flaps up and off the screen, and its dove is counted" {
 
 test "the mouse flies off too if she's aboard" {
   expect screen_after(1, "dddA").contains("<:3)~")
-  expect not settled_screen(1, "dddA").contains("<:3)~")
+  expect not screen_after(1, "dddA", beats: 30).contains("<:3)~")
 }
 
 test "time doesn't pass while the player thinks" {
-  expect settled_screen(2, "").contains("time 18")
+  expect screen_after(2, "", beats: 30).contains("time 18")
 }
 
 test "a win earns more stars the nearer it is to par" {
@@ -96,7 +83,7 @@ test "Enter starts the same net again after every kind of loss" {
 test "taking back a move cancels a Space" { expect screen_after(2, "d ud") == screen_after(2, "d") }
 
 test "u takes back a move, even one that lost, and r takes back all of them" {
-  expect settled_screen(4, "dDu") == settled_screen(4, "d")
+  expect screen_after(4, "dDu", beats: 30) == screen_after(4, "d", beats: 30)
   expect screen_after(4, each("u", "dDuuu", "dDr", "dD\r")) == screen_after(4, "")
 }
 
