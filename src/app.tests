@@ -1,6 +1,7 @@
 // No slip of the finger loses a try. Most of these games can't save, so their tries are at stake.
 import ./catalog { Number }
 import ./game { Game }
+import ./layout { Row, line_at, time_left }
 import ./player { Player }
 
 const question = "Leave this try? y leaves, any other key stays."
@@ -8,11 +9,9 @@ const question = "Leave this try? y leaves, any other key stays."
 // Returns the same screen, with the question on its message line.
 fn with_question(screen: Str) -> Text {
   var lines = screen.lines().map(line => copy line)
-  lines[21] = " ".repeat(17) + question
+  lines[Row.message.at] = " ".repeat(17) + question
   lines.join("\n")
 }
-
-fn time_left(screen: Str) -> Int? { (try screen.lines()[1].cut_text(" time ").1).to_int() }
 
 test "u takes back a restart, and then the moves before it" {
   var player = Player.unsaved(5)
@@ -273,7 +272,8 @@ test "while the game isn't saving, x asks about any waiting try, and y drops jus
   var player = with_failed_write()
   list = player.press(keys)
   asked = player.press("x")
-  expect asked.lines()[22].trim() == drop_question and asked.lines()[..22] == list.lines()[..22]
+  expect line_at(asked, :list_question).trim() == drop_question
+  expect asked.lines()[..Row.list_question.at] == list.lines()[..Row.list_question.at]
 
   dropped = player.press(each("y", "Y"))
   expect dropped.contains("► {marked} ") and dropped.count("waiting") == 1

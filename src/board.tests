@@ -1,6 +1,7 @@
 // The board is read back from the screen, and compared with the model.
 import ./catalog { Number }
 import ./game { Move }
+import ./layout { board_end, board_top, line_at }
 import ./model { Load, Model, Place }
 import ./net { Direction }
 import ./player { Player, keys_for }
@@ -63,14 +64,15 @@ test "a solution that's watched is shown on the whole net, whatever the player h
   for move in puzzle.solution { expect last.play(move) }
   screen = player.wait(6 * puzzle.solution.size + 20)
   expect_board(screen, corner, whole, last)
-  expect screen.lines()[1].ends_with(" time {last.ticks}")
+  expect line_at(screen, :fowler).ends_with(" time {last.ticks}")
   expect screen.contains("Here's one way, in {whole.ticks - last.ticks}.")
 }
 
 // Returns the faint signs of cords on the board, after these keys.
 fn faint_cords(number: Number, keys: Str) -> Text {
   var player = Player.new(number).after(keys)
-  runs = player.frame().runs()[2..20].flat_map(row => row.filter(run => run.style == paint.faint))
+  rows = player.frame().runs()
+  runs = rows[board_top..board_end].flat_map(row => row.filter(run => run.style == paint.faint))
   signs = runs.flat_map(run => run.text.char_list().filter(sign => "┄┆━┃═║".contains("{sign}")))
   signs.map(sign => "{sign}").join("")
 }

@@ -1,4 +1,5 @@
 import ./catalog
+import ./layout { Row, line_at, list_rows }
 import ./player { Player, keys_for, screen_after }
 
 const up = "\x1b[A"
@@ -6,18 +7,13 @@ const down = "\x1b[B"
 const right = "\x1b[C"
 const left = "\x1b[D"
 
-// Returns the list's rows, with one space between words.
-fn rows(screen: Str) -> List<Text> {
-  screen.lines()[3..22].map(line => line.words().list().join(" "))
-}
-
 fn marked_net(screen: Str) -> Int? {
-  [row] = rows(screen).filter(row => row.starts_with("►")) else return none
+  [row] = list_rows(screen).filter(row => row.starts_with("►")) else return none
   (try row.words().get(1)).to_int()
 }
 
 fn waiting_nets(screen: Str) -> List<Int> {
-  waiting = rows(screen).filter(row => row.ends_with("waiting"))
+  waiting = list_rows(screen).filter(row => row.ends_with("waiting"))
   waiting.filter_map(row => row.trim_prefix("► ").cut(' ').0.to_int())
 }
 
@@ -31,8 +27,8 @@ fn on_net_6() -> Player {
 test "the list has each net's name, stars, best, par and waiting try" {
   var player = on_net_6()
   list = player.press("m")
-  expect list.lines()[1].trim() == "2 cleared · 5 stars"
-  expect rows(list)[..7] == [
+  expect line_at(list, :list_heading).trim() == "2 cleared · 5 stars"
+  expect list_rows(list)[..7] == [
     "1 The First Thread ★★★ best 4 par 4",
     "2 Lead Weights",
     "3 Thick and Thin",
@@ -58,14 +54,14 @@ test "par begins in the same column for bests of one to three digits" {
 
 test "the heading counts nets that are out of view" {
   var player = Player.new(1)
-  expect player.press("Dmddddd").lines()[1].trim() == "1 cleared · 1 star"
+  expect line_at(player.press("Dmddddd"), :list_heading).trim() == "1 cleared · 1 star"
 }
 
 test "a try is waiting if it isn't won and has something to take back" {
   (keys, is_waiting) =
     each(("", false), ("du", false), ("ddD", false), ("d", true), ("dadadad", true), ("ddDr", true))
   var player = Player.new(1)
-  expect rows(player.press(keys + each("m", "nm")))[0].ends_with("waiting") == is_waiting
+  expect list_rows(player.press(keys + each("m", "nm")))[0].ends_with("waiting") == is_waiting
 }
 
 test "the mark moves by one and by ten, and Enter opens its net" {
@@ -90,7 +86,7 @@ test "the mark stops at the last net, whose row fits on the screen" {
   puzzle = player.app.level.puzzle
   list = player.press("{keys_for(puzzle.solution)}umwww" + each("d", "sssss"))
   record = "★★★ best {puzzle.par} par {puzzle.par}"
-  expect rows(list).last() == "► {Int.max_value()} Under the Banyan {record} waiting"
+  expect list_rows(list).last() == "► {Int.max_value()} Under the Banyan {record} waiting"
 }
 
 test "each row has the name that its net has" {
@@ -123,13 +119,13 @@ test "with a try at stake, Enter and q go back to it and ask" {
 
 test "the line of keys and the page of rules mention m" {
   var player = Player.new(1)
-  expect player.press("").lines()[23].contains("m nets")
+  expect line_at(player.press(""), :keys).contains("m nets")
   expect player.press("?").contains("m   open the list of nets")
 }
 
 test "the list's line of keys mentions x, and fits" {
   var player = Player.new(1)
-  expect player.press("m").lines()[23]
+  expect line_at(player.press("m"), :keys)
     == "up/down by 1 · left/right by 10 · Enter opens · x drops a try · m back · q quit"
 }
 
@@ -166,10 +162,11 @@ test "dropping a lost try keeps the best that was won in it" {
   expect loss.contains("time 21") and loss.contains("Enter to start again")
 
   list = player.press("mX")
-  expect rows(list)[4] == "► 5 The Weak and the Strong ★★☆ best 22 par 20"
-  expect list.lines()[1].trim() == "1 cleared · 2 stars"
+  expect list_rows(list)[4] == "► 5 The Weak and the Strong ★★☆ best 22 par 20"
+  expect line_at(list, :list_heading).trim() == "1 cleared · 2 stars"
   whole = player.press("\r")
-  expect whole.contains("time 32") and whole.lines()[1..] == screen_after(5, "").lines()[1..]
+  expect whole.contains("time 32")
+  expect whole.lines()[Row.fowler.at..] == screen_after(5, "").lines()[Row.fowler.at..]
   win = player.press("sdWASdWSdWSD")
   expect win.contains("New best!") and win.contains("★★★ best 20")
 }

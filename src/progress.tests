@@ -1,6 +1,7 @@
 // Best times and saved tries, as the player sees them.
 import random
 import ./app { App }
+import ./layout { line_at, list_rows, message, title }
 import ./player { Player, keys_for }
 import ./save_file
 
@@ -8,10 +9,6 @@ import ./save_file
 const in_20 = "sdWASdWSdWSD"
 const in_22 = "swsdWASdWSdWSD"
 const in_28 = "swswswswsdWASdWSdWSD"
-
-fn title(screen: Str) -> Str { screen.lines()[0].cut_text("freed").0.trim() }
-
-fn message(screen: Str) -> Str { screen.lines()[21].trim() }
 
 test "a first or quicker win is a new best, and a slower or equal one isn't" {
   var player = Player.new(5)
@@ -39,7 +36,7 @@ test "undo, a restart, the solution and a visit to another net leave the best as
 test "watching the solution earns no best" {
   var player = Player.new(1)
   _ = player.press("v")
-  expect player.wait(40).lines()[0].ends_with("freed  v")
+  expect line_at(player.wait(40), :title).ends_with("freed  v")
   expect title(player.press("x")) == "Net 1: The First Thread"
 }
 
@@ -58,7 +55,8 @@ test "the best never runs into the flock, however long the net's number is" {
   number = each(23, 500, 1_000_000, Int.max_value())
   var player = Player.new(number)
   puzzle = player.app.level.puzzle
-  line = player.press(keys_for(puzzle.solution)).lines()[0]
+  screen = player.press(keys_for(puzzle.solution))
+  line = line_at(screen, :title)
   expect line.starts_with("  Net {number}") and line.contains("  ★★★ best {puzzle.par} ")
   expect line.contains(" freed  v") and (number > 500 or line.contains("Under the Banyan"))
 }
@@ -93,8 +91,8 @@ test "a drop clears just the marked net's try, for good" (seed: u64) {
       else => player = reopened(player)
     }
 
-    rows = player.press("m").lines()[3..6].map(row => copy row)
-    for at, row in rows { expect row.ends_with("waiting") == (steps[at] > 0) }
+    rows = list_rows(player.press("m"))
+    for at, count in steps { expect rows[at].ends_with("waiting") == (count > 0) }
     expect rows[0].contains("★★★ best 4")
     expect title(player.press("m")).starts_with("Net {own + 1}:")
     expect player.app.attempt.history.size == steps[own]

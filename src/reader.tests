@@ -1,14 +1,11 @@
 // Reads a net back from the text on the screen, as a player would. It shares no code with the
 // board, and knows the signs from README.md.
+import ./layout { board_end, board_top }
 import ./model { Load, Place }
 import ./net { Digit }
 
 const across = 9
 const down = 3
-
-// The rows between the fowler and the sums.
-const first_row = 2
-const end_row = 20
 
 pub data Picture {
   spots: Map<Place, Load>,
@@ -53,7 +50,7 @@ pub fn read(screen: Str, corner: (Int, Int)) -> Picture {
   var page = Page.of(screen)
   var picture = Picture { spots: Map(), cords: Map(), frayed_ends: Set(), mouse: none }
   var grid = List<(Place, Int, Int)>()
-  for y in corner.1..end_row by down {
+  for y in corner.1..board_end by down {
     for x in corner.0..80 by across {
       grid.push((((x - corner.0) / across, (y - corner.1) / down), x, y))
     }
@@ -100,7 +97,7 @@ pub fn read(screen: Str, corner: (Int, Int)) -> Picture {
 fn Page.of(screen: Str) -> Page {
   var cells = List<List<Char?>>()
   for y, line in screen.lines() {
-    text = if first_row <= y < end_row { line } else { "" }
+    text = if board_top <= y < board_end { line } else { "" }
     cells.push(text.pad_end(80 + across).char_list().map(sign => some(sign)))
   }
 

@@ -3,6 +3,7 @@ import random { Rng }
 import ./board
 import ./catalog { Number }
 import ./game { Move }
+import ./layout { line_at, message }
 import ./model { Model }
 import ./net { Direction }
 import ./player { Player, keys_for, moves_for }
@@ -48,29 +49,29 @@ fn Attempt.undo(edit self, keys: Str) {
 
 fn Attempt.expect_screen(edit self, keys: Str, advice: Str) {
   // The numbers are right at once, and don't wait for the animations.
-  @expect_status(@player.press(keys).lines(), advice)
+  @expect_status(@player.press(keys), advice)
   screen = @player.settle()
-  @expect_status(screen.lines(), advice)
+  @expect_status(screen, advice)
   board.expect_board(screen, @corner, @history[0], @now())
 
   // The fowler has 60 columns to walk, and only arrives when the time is up.
   ahead = (60 * @now().ticks).ceil_div(@history[0].ticks)
-  expect screen.lines()[1].trim() == "FOWLER►{"·".repeat(ahead)} time {@now().ticks}"
+  expect line_at(screen, :fowler).trim() == "FOWLER►{"·".repeat(ahead)} time {@now().ticks}"
 }
 
-fn Attempt.expect_status(self, lines: [Str], advice: Str) {
+fn Attempt.expect_status(self, screen: Str, advice: Str) {
   (whole, now) = (@history[0], @now())
   trapped = now.spots.count((_, load) => load.strength > 0)
   freed = whole.spots.count((_, load) => load.strength > 0) - trapped
-  expect lines[0].ends_with("freed {" v".repeat(freed)}{" ·".repeat(trapped)}")
-  expect lines[1].ends_with(" time {now.ticks}")
+  expect line_at(screen, :title).ends_with("freed {" v".repeat(freed)}{" ·".repeat(trapped)}")
+  expect line_at(screen, :fowler).ends_with(" time {now.ticks}")
 
   ending = now.ending() else {
-    expect lines[20].trim() == sums(now) and lines[21].trim() == advice
+    expect line_at(screen, :sums).trim() == sums(now) and message(screen) == advice
     return
   }
 
-  expect lines[20].trim() == match ending {
+  expect line_at(screen, :sums).trim() == match ending {
     :cleared => verdict(whole.ticks - now.ticks, @player.app.level.puzzle.par, whole.ticks)
     :carried_off => "Up you go! But there are doves still under the net."
     :cut_off => "You've cut your last way to a dove that can't lift its piece."
@@ -79,7 +80,7 @@ fn Attempt.expect_status(self, lines: [Str], advice: Str) {
     :caught => "The fowler is back."
   }
 
-  expect lines[21].contains("next net") == (ending is :cleared)
+  expect message(screen).contains("next net") == (ending is :cleared)
 }
 
 fn sums(now: Model) -> Text {

@@ -1,4 +1,5 @@
 import ./catalog
+import ./layout { board_end, board_top, line_at }
 import ./player { Player, keys_for, screen_after }
 
 fn row_of(screen: Str, text: Str) -> Int? { screen.lines().find_where(line => line.contains(text)) }
@@ -39,14 +40,14 @@ test "the sums for the mouse's piece are shown" {
 
 test "a piece that lifts flaps up and off the screen, and its dove is counted" {
   var player = Player.new(1)
-  expect player.press("dd").lines()[0].ends_with("freed  ·")
+  expect line_at(player.press("dd"), :title).ends_with("freed  ·")
   expect row_of(player.press("D"), `\1/`) == 10
   expect row_of(player.wait(6), `/1\`) == 8
   screen = player.wait(20)
   expect screen.contains("Every dove is free")
     and not screen.contains(`\1/`)
     and not screen.contains(`/1\`)
-  expect screen.lines()[0].ends_with("freed  v") and row_of(screen, "~(E:>") == 10
+  expect line_at(screen, :title).ends_with("freed  v") and row_of(screen, "~(E:>") == 10
 }
 
 test "the mouse flies off too if she's aboard" {
@@ -100,7 +101,7 @@ test "typing a net's solution clears it" {
 
 test "every peg, dove and weight of the largest net is on the screen" {
   knots = catalog.level(23).puzzle.start.net.knots
-  board_rows = screen_after(23, "").lines()[2..20].join("\n")
+  board_rows = screen_after(23, "").lines()[board_top..board_end].join("\n")
   expect board_rows.count("[▼]") == knots.count(knot => knot.is_pegged)
   expect board_rows.count("/") == knots.count(knot => knot.has_dove())
   expect board_rows.count(")") == knots.count(knot => knot.weight > 0)
@@ -114,7 +115,7 @@ test "v plays out the solution, and any key goes back to the player's own try" {
   var player = Player.new(2)
   expect player.press("dv").contains("time 18")
   shown = player.wait(80)
-  expect shown.lines()[0].ends_with("freed  v") and shown.contains("time 7")
+  expect line_at(shown, :title).ends_with("freed  v") and shown.contains("time 7")
   expect not shown.contains("★")
   back = player.press("d")
   expect back.contains("time 17") and back.contains("[▼]━━━━━~(E:>")

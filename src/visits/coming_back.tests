@@ -1,5 +1,6 @@
 // The place, the bests and the tries come back at the next start, and a dropped try doesn't.
 import server/scenarios
+import /src/layout { Row }
 import ./visit { at_home, launch, rules, saved_file }
 
 test "the game comes back to the net that was left, with its try and the bests" with scenarios {
@@ -56,7 +57,7 @@ test "a lost try comes back, and a kill loses nothing that's a second old" with 
     first = launch("--net 5", [])
     first.press("SD", ["time 21", "Enter to start again"])
     scenarios.wait(2s)
-    loss = first.screen().lines()[20..].join("\n")
+    loss = first.screen().lines()[Row.sums.at..].join("\n")
     first.end("q")
 
     second = launch("", ["time 21", loss])

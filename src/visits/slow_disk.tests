@@ -1,12 +1,12 @@
 // Which keys wait for a disk that's slow or has hung, and which don't.
 import server/scenarios
+import /src/layout { line_at, time_left }
 import /src/player { Player }
 import ./visit { at_home, end_stall, launch, leaves_screen, saved_folder }
 
 // The clock, the sums and the message, which don't depend on how far the animations have got.
-fn still_parts(screen: Str) -> List<Text> {
-  lines = screen.lines()
-  [copy lines[1].cut_text(" time ").1 else "", copy lines[20], copy lines[21]]
+fn still_parts(screen: Str) -> (Int?, Text, Text) {
+  (time_left(screen), line_at(screen, :sums), line_at(screen, :message))
 }
 
 type Choices = List<u8> where it.size <= 16
@@ -25,13 +25,9 @@ test "keys that needn't wait show at once while the disk has hung, and are saved
 
     end_stall(:ok)
     expect game.end("q") == ""
-    time_left = if model.app.attempt.is_won() {
-      32
-    } else {
-      model.app.attempt.scene.game.ticks_left
-    }
+    ticks = if model.app.attempt.is_won() { 32 } else { model.app.attempt.scene.game.ticks_left }
 
-    _ = launch("", ["time {time_left}"])
+    _ = launch("", ["time {ticks}"])
   })
 }
 
