@@ -2,7 +2,7 @@
 import ./catalog { Number }
 import ./game { Game }
 import ./layout { Row, line_at, time_left }
-import ./player { Player }
+import ./player { Player, win_in_20 }
 
 const question = "Leave this try? y leaves, any other key stays."
 
@@ -44,7 +44,7 @@ test "u takes back Enter after a loss, and shows the same loss" {
 
 test "u takes back a restart after a win" {
   var player = Player.unsaved(5)
-  _ = player.press("sdWASdWSdWSD")
+  _ = player.press(win_in_20)
   win = player.settle()
   expect win.contains("Every dove is free!")
   expect player.press("ru") == win
@@ -94,7 +94,7 @@ test "q goes back to the try and asks, from the rules and the solution too" {
 }
 
 test "with nothing at stake, q and n act at once" {
-  keys = each("w", "su", "sdWASdWSdWSD", "r")
+  keys = each("w", "su", win_in_20, "r")
   expect Player.unsaved(5).after("{keys}q").has_quit()
 
   var player = Player.unsaved(5).after(keys)
@@ -124,21 +124,28 @@ fn all_keys() -> List<Text> {
   ascii + ["\x1b[A", "\x1b[1;2C", "\x1b[1;5D", "\x1b[3~", "\x1bOP", "\x1b[Z", "é"]
 }
 
-// Each of these leaves a try at stake on net 5.
-const tries_at_stake: List<Text> = [
-  "sddA",           // going on
-  "sddA ",          // about to gnaw
-  "sddAa",          // refused
-  "sddAr",          // restarted
-  "sddArdr",        // restarted twice
-  "SD",             // lost
-  "sdWASdWSdWSDu",  // a move from winning
-  "sdWASdWSdWSDr",  // restarted after a win
-  "sddA?",          // reading the rules
-  "sddAv",          // watching the solution
-  "sddAms",         // in the list of nets
-  "sddAm",          // in the list, with its own net marked
+// Each of these leaves an unfinished try on net 5, with nothing else on the screen.
+const plain_tries: List<Text> = [
+  "sddA",          // going on
+  "sddAr",         // restarted
+  "sddArdr",       // restarted twice
+  "SD",            // lost
+  "{win_in_20}u",  // a move from winning
+  "{win_in_20}r",  // restarted after a win
 ]
+
+// Each of these also leaves something on the screen that isn't part of the try.
+const interrupted_tries: List<Text> = [
+  "sddA ",   // about to gnaw
+  "sddAa",   // refused
+  "sddA?",   // reading the rules
+  "sddAv",   // watching the solution
+  "sddAms",  // in the list of nets
+  "sddAm",   // in the list, with its own net marked
+]
+
+// They're all at stake in a game that can't save.
+const tries_at_stake = plain_tries + interrupted_tries
 
 // Returns each game that u can bring back, oldest first, and then the one that's being played.
 fn trail(app: App) -> List<Game> {
@@ -180,7 +187,7 @@ test "keys do nothing while the terminal is too small, and aren't kept for later
 }
 
 test "q quits a terminal that's too small if no try is at stake" {
-  var player = Player.unsaved(5).after(each("", "?", "v", "su", "sdWASdWSdWSD"))
+  var player = Player.unsaved(5).after(each("", "?", "v", "su", win_in_20))
   _ = player.press_unseen("q")
   expect player.has_quit()
 }
@@ -199,7 +206,7 @@ fn Player.state(self) -> (Number, List<Game>, Mode, Bool, Refusal?) {
 
 test "no key changes anything on any screen that's hidden, and only q with nothing at stake quits" {
   at_stake = tries_at_stake + ["sddAn", "sddAq", "sddAmx"]
-  keys = each(at_stake + ["", " ", "w", "?", "v", "m", "sdWASdWSdWSD"])
+  keys = each(at_stake + ["", " ", "w", "?", "v", "m", win_in_20])
   size = each((79, 24), (80, 23), (0, 0))
   start = Player.unsaved(5).after(keys)
   for key in all_keys() {
@@ -219,7 +226,7 @@ test "keys work exactly when the net can be seen" {
 
 test "a saved try is left without a question, and comes back just as it stood" {
   var player = Player.new(5)
-  _ = player.press(each(tries_at_stake[3..8] + ["sddA"]))
+  _ = player.press(each(plain_tries))
   (own_try, before) = (player.settle(), trail(player.app))
   (away, back) = each(("n", "p"), ("p", "n"))
   expect not player.press(away).contains("Net 5:")
@@ -228,7 +235,8 @@ test "a saved try is left without a question, and comes back just as it stood" {
 
 test "a net that was left won, or with nothing to take back, opens afresh" {
   var player = Player.new(5)
-  _ = player.press("sdWASdWSdWSnp")
+  all_but_last_gnaw = win_in_20.trim_suffix("D")
+  _ = player.press("{all_but_last_gnaw}np")
   expect time_left(player.press(each("Dnp", "uuuuuuuuuuunp"))) == 32
   expect player.app.attempt.history.is_empty()
 }

@@ -1,6 +1,6 @@
 import ./catalog
 import ./layout { Row, line_at, list_rows }
-import ./player { Player, keys_for, screen_after }
+import ./player { Player, keys_for, screen_after, win_in_20, win_in_22 }
 
 const up = "\x1b[A"
 const down = "\x1b[B"
@@ -20,7 +20,7 @@ fn waiting_nets(screen: Str) -> List<Int> {
 // Nets 1 and 5 have been cleared, and there's a step on net 6.
 fn on_net_6() -> Player {
   var player = Player.new(1)
-  _ = player.press("ddDnnnnswsdWASdWSdWSD\rd")
+  _ = player.press("ddDnnnn{win_in_22}\rd")
   player
 }
 
@@ -96,7 +96,7 @@ test "each row has the name that its net has" {
 
 test "m, Esc and Enter on the player's own net go back to it as it was, without a Space" {
   var player = Player.unsaved(5)
-  own_try = player.press(each("sd", "sdWASdWSdWSD"))
+  own_try = player.press(each("sd", win_in_20))
   expect player.press(each("msm", "ms\x1b", "m\r", "msw\n", " mm")) == own_try
 }
 
@@ -157,7 +157,7 @@ test "x drops another net's try, and leaves the player and the other tries where
 
 test "dropping a lost try keeps the best that was won in it" {
   var player = Player.new(5)
-  expect player.press("swsdWASdWSdWSD").contains("You took 22")
+  expect player.press(win_in_22).contains("You took 22")
   loss = player.press("rSD")
   expect loss.contains("time 21") and loss.contains("Enter to start again")
 
@@ -167,7 +167,7 @@ test "dropping a lost try keeps the best that was won in it" {
   whole = player.press("\r")
   expect whole.contains("time 32")
   expect whole.lines()[Row.fowler.at..] == screen_after(5, "").lines()[Row.fowler.at..]
-  win = player.press("sdWASdWSdWSD")
+  win = player.press(win_in_20)
   expect win.contains("New best!") and win.contains("★★★ best 20")
 }
 

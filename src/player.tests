@@ -120,6 +120,11 @@ pub fn Player.settle(edit self) -> Text {
   @press("")
 }
 
+// Three ways to clear net 5, whose par is 20.
+pub const win_in_20 = "sdWASdWSdWSD"
+pub const win_in_22 = "sw{win_in_20}"
+pub const win_in_28 = "swswswsw{win_in_20}"
+
 // Each form of a key that begins with Esc and ends in a letter.
 pub const sequences: List<Text> = [
   "\x1b[A", "\x1b[B", "\x1b[C", "\x1b[D",  // arrows

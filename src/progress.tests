@@ -2,34 +2,29 @@
 import random
 import ./app { App }
 import ./layout { line_at, list_rows, message, title }
-import ./player { Player, keys_for }
+import ./player { Player, keys_for, win_in_20, win_in_22, win_in_28 }
 import ./save_file
-
-// Three ways to clear net 5, whose par is 20.
-const in_20 = "sdWASdWSdWSD"
-const in_22 = "swsdWASdWSdWSD"
-const in_28 = "swswswswsdWASdWSdWSD"
 
 test "a first or quicker win is a new best, and a slower or equal one isn't" {
   var player = Player.new(5)
   expect title(player.press("")) == "Net 5: The Weak and the Strong"
 
-  first = player.press(in_22)
+  first = player.press(win_in_22)
   expect title(first) == "Net 5: The Weak and the Strong  ★★☆ best 22"
   expect message(first) == "New best! Press Enter for the next net."
 
-  slower = player.press("r{in_28}")
+  slower = player.press("r{win_in_28}")
   expect slower.contains("★☆☆ You took 28") and title(slower) == title(first)
   expect message(slower) == "Your best is 22. Press Enter for the next net."
 
-  quicker = player.press("r{in_20}")
+  quicker = player.press("r{win_in_20}")
   expect title(quicker).ends_with("★★★ best 20") and message(quicker).starts_with("New best!")
-  expect message(player.press(each("uD", "r{in_20}"))).starts_with("Your best is 20.")
+  expect message(player.press(each("uD", "r{win_in_20}"))).starts_with("Your best is 20.")
 }
 
 test "undo, a restart, the solution and a visit to another net leave the best as it is" {
   var player = Player.new(5)
-  _ = player.press(in_22 + each("u", "r", "v", "np", "\rp"))
+  _ = player.press(win_in_22 + each("u", "r", "v", "np", "\rp"))
   expect title(player.wait(100)).ends_with("★★☆ best 22")
 }
 

@@ -1,6 +1,7 @@
 // The place, the bests and the tries come back at the next start, and a dropped try doesn't.
 import server/scenarios
 import /src/layout { Row }
+import /src/player { win_in_20, win_in_22, win_in_28 }
 import ./visit { at_home, launch, rules, saved_file }
 
 test "the game comes back to the net that was left, with its try and the bests" with scenarios {
@@ -27,9 +28,9 @@ test "the page of rules only comes up by itself once, even if q was pressed on i
 test "a best outlasts undo and Ctrl-C" with scenarios {
   at_home(() => {
     first = launch("--net 5", [])
-    first.press("swsdWASdWSdWSD", ["New best!", "★★☆ best 22"])
-    first.press("rswswswswsdWASdWSdWSD", ["★☆☆ You took 28", "Your best is 22.", "★★☆ best 22"])
-    first.press("rsdWASdWSdWSD", ["New best!", "★★★ best 20"])
+    first.press(win_in_22, ["New best!", "★★☆ best 22"])
+    first.press("r{win_in_28}", ["★☆☆ You took 28", "Your best is 22.", "★★☆ best 22"])
+    first.press("r{win_in_20}", ["New best!", "★★★ best 20"])
     expect first.end("u\x03", exit_code: 130) == ""
     launch("", ["Net 5:", "time 14", "best 20"]).press("D", ["Your best is 20."])
   })
