@@ -1,4 +1,5 @@
-// Draws the opening page, which has the story, the rules and all of the keys.
+// Draws the opening page, which has the story, the rules and most of the keys. Enter and x
+// are named on the screens where they work.
 import extra/tui { Frame }
 import ./board
 import ./paint

@@ -6,8 +6,8 @@ import ./net { Net }
 import ./route
 import ./seams
 
-// How many sets of cuts are tried on each net.
-const tries = 10
+// How many times each net is searched for a set of cuts.
+const seam_searches = 10
 
 // A solution is timed by playing it with this much time, which is more than any net needs.
 const ample_ticks = 1_000_000
@@ -51,12 +51,12 @@ pub fn Puzzle.of(net: Net, mouse: Size, spare_percent: u8, edit rng: Rng) -> Puz
 }
 
 fn quickest_found(start: Game, edit rng: Rng) -> (List<Move>, Size)? {
-  var tried = List<List<Size>>()
-  for _ in 0..tries {
-    if seams.choose(start.net, edit rng) is some(cuts) { tried.push_unique(cuts) }
+  var found = List<List<Size>>()
+  for _ in 0..seam_searches {
+    if seams.choose(start.net, edit rng) is some(cuts) { found.push_unique(cuts) }
   }
 
-  tried
+  found
     .filter_map(cuts => timed(start, try route.find(start.net, start.mouse, cuts)))
     .min_by(((_, ticks)) => ticks)
 }

@@ -15,11 +15,11 @@ const starting_heat = 8.0
 const overload_price = 18
 const price_per_excess_weight = 5
 
-data Score { ticks: Int, penalty: Int }
+data Cost { ticks: Int, penalty: Int }
 
-fn Score.total(self) -> Int { @ticks + @penalty }
+fn Cost.total(self) -> Int { @ticks + @penalty }
 
-// Returns the positions of the cords to cut, or none if this try found no way.
+// Returns the positions of the cords to cut, or none if this search found no way.
 pub fn choose(net: Net, edit rng: Rng) -> List<Size>? {
   linked = links.by_knot(net)
   var undecided = List<Size>()
@@ -28,7 +28,7 @@ pub fn choose(net: Net, edit rng: Rng) -> List<Size>? {
   }
 
   var rises = net.knots.map(knot => knot.has_dove() or (not knot.is_pegged and rng.chance(0.5)))
-  var current = score(net, linked, rises)
+  var current = cost_of(net, linked, rises)
   var best: List<Bool>? = none, best_ticks = Int.max_value()
   flips = flips_per_knot * undecided.size
   for flips_left in reverse 0..=flips {
@@ -39,7 +39,7 @@ pub fn choose(net: Net, edit rng: Rng) -> List<Size>? {
 
     knot = rng.choice(undecided) else break
     rises[knot] = not rises[knot]
-    flipped = score(net, linked, rises)
+    flipped = cost_of(net, linked, rises)
     heat = starting_heat * F64(flips_left + 1) / F64(flips)
     if rng.float() < (F64(current.total() - flipped.total()) / heat).exp() {
       current = flipped
@@ -61,8 +61,8 @@ fn seam(net: Net, rises: [Bool]) -> List<Size> {
 }
 
 // Allows one run for each cut.
-fn score(net: Net, linked: [List<Link>], rises: [Bool]) -> Score {
-  var total = Score { ticks: 0, penalty: 0 }
+fn cost_of(net: Net, linked: [List<Link>], rises: [Bool]) -> Cost {
+  var total = Cost { ticks: 0, penalty: 0 }
   var is_seen = List.filled(rises.size, false), waiting = List<Size>()
   for start in 0..rises.size {
     if not rises[start] or is_seen[start] { continue }

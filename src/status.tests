@@ -11,17 +11,21 @@ import ./reader
 
 // A player's try at one net, beside the model as it was after each move or restart that hasn't been
 // taken back.
-type Attempt { player: Player, corner: (Int, Int), history: List<Model> }
+type Playthrough { player: Player, corner: (Int, Int), history: List<Model> }
 
-fn Attempt.new(number: Number) -> Attempt {
+fn Playthrough.new(number: Number) -> Playthrough {
   var player = Player.new(number)
   whole = Model.of(player.app.level.puzzle.start)
-  Attempt { corner: reader.find_corner(player.press(""), whole.mouse), player, history: [whole] }
+  Playthrough {
+    corner: reader.find_corner(player.press(""), whole.mouse),
+    player,
+    history: [whole],
+  }
 }
 
-fn Attempt.now(self) -> read Model { @history[@history.size - 1] }
+fn Playthrough.now(self) -> read Model { @history[@history.size - 1] }
 
-fn Attempt.play(edit self, move: Move, keys: Str) {
+fn Playthrough.play(edit self, move: Move, keys: Str) {
   var next = copy @now()
   has_cord = next.cords.has((next.mouse, model.step(next.mouse, move.direction)))
   is_made = next.ending() is none and next.play(move)
@@ -37,17 +41,17 @@ fn Attempt.play(edit self, move: Move, keys: Str) {
   @expect_screen(keys, copy advice)
 }
 
-fn Attempt.restart(edit self, keys: Str) {
+fn Playthrough.restart(edit self, keys: Str) {
   if @now() != @history[0] { @history.push(@history[0]) }
   @expect_screen(keys, copy @player.app.level.hint)
 }
 
-fn Attempt.undo(edit self, keys: Str) {
+fn Playthrough.undo(edit self, keys: Str) {
   if @history.size > 1 { _ = @history.pop() }
   @expect_screen(keys, copy @player.app.level.hint)
 }
 
-fn Attempt.expect_screen(edit self, keys: Str, advice: Str) {
+fn Playthrough.expect_screen(edit self, keys: Str, advice: Str) {
   // The numbers are right at once, and don't wait for the animations.
   @expect_status(@player.press(keys), advice)
   screen = @player.settle()
@@ -59,7 +63,7 @@ fn Attempt.expect_screen(edit self, keys: Str, advice: Str) {
   expect line_at(screen, :fowler).trim() == "FOWLER►{"·".repeat(ahead)} time {@now().ticks}"
 }
 
-fn Attempt.expect_status(self, screen: Str, advice: Str) {
+fn Playthrough.expect_status(self, screen: Str, advice: Str) {
   (whole, now) = (@history[0], @now())
   trapped = now.spots.count((_, load) => load.strength > 0)
   freed = whole.spots.count((_, load) => load.strength > 0) - trapped
@@ -119,28 +123,28 @@ fn any_keys_for(move: Move, edit rng: Rng) -> Text {
 // Follows the solution for a while, then wanders, gnaws, restarts and takes things back, and last
 // takes back all that's left.
 fn expect_true_screens(number: Number, seed: u64) {
-  var attempt = Attempt.new(number), rng = random.new(seed)
-  solution = copy attempt.player.app.level.puzzle.solution
+  var playthrough = Playthrough.new(number), rng = random.new(seed)
+  solution = copy playthrough.player.app.level.puzzle.solution
   for move in solution[..rng.between(0, solution.size)] {
-    attempt.play(move, any_keys_for(move, edit rng))
+    playthrough.play(move, any_keys_for(move, edit rng))
   }
 
   for _ in 0..40 {
-    ending = attempt.now().ending()
+    ending = playthrough.now().ending()
     if rng.chance(0.05) {
-      attempt.restart("r")
+      playthrough.restart("r")
     } else if ending is some(loss) and loss is not :cleared and rng.chance(0.1) {
-      attempt.restart("\r")
+      playthrough.restart("\r")
     } else if rng.chance(if ending is none { 0.1 } else { 0.7 }) {
-      attempt.undo(["u", "\x7f"][rng.below(2)])
+      playthrough.undo(["u", "\x7f"][rng.below(2)])
     } else {
       action = if rng.chance(0.4) { game.Action.gnaw } else { :run }
       move = Move { action, direction: Direction.all[rng.below(4)] }
-      attempt.play(move, any_keys_for(move, edit rng))
+      playthrough.play(move, any_keys_for(move, edit rng))
     }
   }
 
-  for _ in 0..attempt.history.size { attempt.undo("u") }
+  for _ in 0..playthrough.history.size { playthrough.undo("u") }
 }
 
 test "the screen tells the truth after any keys" (number: u8, seed: u64) {
@@ -149,9 +153,9 @@ test "the screen tells the truth after any keys" (number: u8, seed: u64) {
 
 // Returns how these keys end the game, once each screen on the way has been checked.
 fn checked_ending(number: Number, keys: Str) -> Ending? {
-  var attempt = Attempt.new(number)
-  for move in moves_for(keys) { attempt.play(move, keys_for([move])) }
-  attempt.now().ending()
+  var playthrough = Playthrough.new(number)
+  for move in moves_for(keys) { playthrough.play(move, keys_for([move])) }
+  playthrough.now().ending()
 }
 
 // Keys at random seldom reach some of these.
