@@ -94,13 +94,15 @@ These are the ones that neither SPEC.md nor README.md gives.
   made meanwhile are saved too.
 - The game stops saving for good in three cases, and leaves the saved file as it is:
   - What's saved is damaged, can't be read, or holds moves that the rules don't allow, when the game
-    starts. It then starts as new, and no earlier copy is kept.
+    starts. It then starts as new, and leaves the folder untouched. No earlier copy is kept.
   - Another game is using the folder, or has saved there since this one started. This one starts
     from what's saved, and doesn't save even once the other has ended.
   - The file that it reads before each write isn't, byte for byte, what it last read or wrote. It
     then leaves the folder free for a new game. Its own writes never count against it, even failed
     ones. A file that's been removed is written again. One that can't be read is left alone, and
     that counts as a write that failed.
+- Making a net is slow, so as the game starts, each try is checked on a copy of its net that's saved
+  with it. If a forged try passes that check, but fails on the real net, that net opens afresh.
 - A game that can't save prints why as it ends, with the folder, and then the line about `--net`,
   even on net 1. A game that has saved everything prints nothing.
 - With 500 nets cleared and a try of 2,000 steps, starting and opening the list each take under a
