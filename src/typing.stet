@@ -1,9 +1,10 @@
 // When each key takes effect. Keys are read as they're typed, even while an earlier one waits for
 // the disk, since only then can the game tell whether it was hidden.
 //
-// The view hands each key to `receive`. That drops it if it's part of a split key (split_key.stet)
-// or means nothing (keystroke.stet), and otherwise puts it in a backlog. `go_on` takes it from
-// there in its turn, has controls.stet act on it, and sends what has changed to be saved.
+// The view hands each key to `receive`. That loses it if it's part of a split key (split_key.stet)
+// or means nothing while the game is hidden (keystroke.stet), and otherwise puts it in a backlog.
+// `go_on` takes it from there in its turn, has controls.stet act on it, and sends what has changed
+// to be saved.
 import screen_io { ScreenIo }
 import extra/term_ui as ui
 import extra/tui { Event }
